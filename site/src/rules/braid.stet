@@ -1,0 +1,123 @@
+// The braid, which is all that there is to know about one morning's game.
+import ./cast { Tale, Thing }
+import ./mornings { Morning }
+import ./story { Line }
+import ./strand { Strand }
+
+pub const braid_length = 15
+
+pub type Side = left | right
+
+// The strand that was on `side` went over the middle one, and left `thing` in it.
+pub data Crossing { side: Side, thing: Thing, over: Tale, under: Tale }
+
+pub type Braid {
+  pub readonly morning: Morning,
+  pub readonly left: Strand,
+  pub readonly middle: Strand,
+  pub readonly right: Strand,
+  pub readonly crossings: List<Crossing> = [],
+}
+  claim @left.tale != @middle.tale and @middle.tale != @right.tale and @right.tale != @left.tale
+  // Every character and object belongs to exactly one tale.
+  claim every thing: Thing {
+    [@left.things, @middle.things, @right.things].count(things => things.has(thing)) == 1
+  }
+  claim @crossings.size <= 15
+  // Grandmother never overlooks something that could help.
+  claim @left.is_told_out() and @middle.is_told_out() and @right.is_told_out()
+
+pub fn Braid.new(morning: Morning) -> Braid {
+  claim result.morning == morning and result.crossings.is_empty()
+
+  plot = morning.plot()
+  Braid {
+    morning,
+    left: Strand(morning.left, plot),
+    middle: Strand(morning.middle, plot),
+    right: Strand(morning.right, plot),
+  }
+}
+
+// Returns none if one of the things couldn't have been carried when its turn came.
+pub fn Braid.replay(morning: Morning, carried: [Thing]) -> Braid? {
+  var braid = Braid(morning)
+  for thing in carried {
+    if not braid.cross(thing) { return none }
+  }
+
+  braid
+}
+
+pub fn Braid.strand(self, tale: Tale) -> read Strand {
+  claim result.tale == tale
+
+  if @left.tale == tale { @left } else if @middle.tale == tale { @middle } else { @right }
+}
+
+pub fn Braid.carried(self) -> List<Thing> { @crossings.map(crossing => crossing.thing) }
+
+pub fn Braid.is_done(self) -> Bool { @crossings.size == braid_length }
+
+pub fn Braid.happy_endings(self) -> Int { Tale.all.count(tale => @strand(tale).is_happy()) }
+
+// Hair is braided from each side in turn. Taking the same side twice running makes a twist.
+pub fn Braid.would_twist(self, side: Side) -> Bool { @crossings.last()?.side == side }
+
+pub fn Braid.twists(self) -> Int {
+  var twists = 0
+  for i in 1..@crossings.size {
+    if @crossings[i].side == @crossings[i - 1].side { twists += 1 }
+  }
+
+  twists
+}
+
+// Crosses the outer strand that has the thing over the middle one, which keeps the thing. Returns
+// false if the thing is in the middle already, or the braid is done.
+pub fn Braid.cross(edit self, thing: Thing) -> Bool {
+  spec was_left = old @left.things.has(thing)
+  spec over = if was_left { old @left.tale } else { old @right.tale }
+  spec under = old @middle.tale
+  spec crossing = old @crossings.size + 1
+  claim result == (crossing <= 15 and not old @middle.things.has(thing))
+  claim if not result { identical(self, old self) }
+  claim if result {
+    @crossings
+      == old @crossings
+        + [Crossing { side: if was_left { :left } else { :right }, thing, over, under }]
+  }
+
+  // The two strands change places.
+  claim if result {
+    @middle.tale == over and under == if was_left { @left.tale } else { @right.tale }
+  }
+
+  // The thing moves, and nothing else does.
+  claim if result {
+    every tale: Tale {
+      every other: Thing {
+        @strand(tale).things.has(other)
+          == if other == thing { tale == under } else { (old self).strand(tale).things.has(other) }
+      }
+    }
+  }
+
+  // Both tales mention it.
+  claim if result {
+    @strand(over).lines.has(Line { crossing, event: :departs(thing, under) })
+  }
+
+  claim if result {
+    @strand(under).lines.has(Line { crossing, event: :arrives(thing, over) })
+  }
+
+  if @is_done() or @middle.things.has(thing) { return false }
+  side: Side = if @left.things.has(thing) { :left } else { :right }
+  edit outer = if side == :left { @left } else { @right }
+  @crossings.push(Crossing { side, thing, over: outer.tale, under: @middle.tale })
+  outer.give(thing, @middle.tale, @crossings.size)
+  @middle.receive(thing, outer.tale, @crossings.size)
+  swap(edit outer, edit @middle)
+  true
+}

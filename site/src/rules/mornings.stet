@@ -1,0 +1,50 @@
+// The five school mornings. Each has more to mend than the last, or more snags to step round.
+import ./cast { Tale }
+import ./troubles { Trouble }
+
+// The columns say how the strands lie before the first crossing.
+pub table Morning | label: Str  | left: Tale | middle: Tale | right: Tale {
+  monday          | "Monday"    | :farm      | :moon        | :sea
+  tuesday         | "Tuesday"   | :sea       | :farm        | :moon
+  wednesday       | "Wednesday" | :moon      | :sea         | :farm
+  thursday        | "Thursday"  | :farm      | :sea         | :moon
+  friday          | "Friday"    | :sea       | :moon        | :farm
+}
+
+// Lists the farm's troubles in order, then the Moon's, then the sea's, and then the snags.
+pub fn Morning.plot(self) -> List<Trouble> {
+  parts: List<List<Trouble>> = match self {
+    :monday => [
+      [:drought, :crows, :gloom, :sulk],
+      [:pine, :chill, :boulders, :crack],
+      [:serpent, :leak, :seaweed, :gust],
+      [:hayloft],
+    ]
+    :tuesday => [
+      [:brambles, :paperwork, :sulk, :drought],
+      [:chill, :crack, :boulders, :hunger],
+      [:gust, :seaweed, :serpent, :sandbank],
+      [:frost, :darkness, :calm],
+    ]
+    :wednesday => [
+      [:sulk, :paperwork, :drought, :gloom, :crows],
+      [:snoring, :crack, :hunger, :pine, :chill],
+      [:seaweed, :storm, :gust, :leak, :sandbank],
+      [:hayloft, :thistles, :circles],
+    ]
+    :thursday => [
+      [:paperwork, :drought, :sulk, :crows, :gloom],
+      [:crack, :chill, :snoring, :pine, :hunger],
+      [:sandbank, :storm, :gust, :seaweed, :serpent],
+      [:frost, :darkness, :thistles, :calm, :circles],
+    ]
+    :friday => [
+      [:gloom, :crows, :paperwork, :sulk, :brambles, :drought],
+      [:boulders, :crack, :chill, :snoring, :hunger, :pine],
+      [:storm, :gust, :leak, :seaweed, :sandbank, :serpent],
+      [:hayloft, :frost, :darkness, :thistles, :calm, :circles],
+    ]
+  }
+
+  parts.flat_map(part => part)
+}

@@ -1,0 +1,55 @@
+// A story is a list of events. The spec functions here say what a listener who hears just that list
+// would know, and so what it means for a strand to make sense alone.
+import ./cast { Tale, Thing }
+import ./troubles { Trouble }
+
+pub type Event =
+  | arrives(thing: Thing, from: Tale)
+  | departs(thing: Thing, to: Tale)
+  | begins(Trouble)
+  | resumes(Trouble)
+  | mends(trouble: Trouble, helper: Thing)
+
+// Crossings count from 1, and what's told before any of them is at 0.
+pub data Line { crossing: Int, event: Event }
+
+// Whether the listener believes that the thing is in the tale.
+pub spec fn is_present(tale: Tale, lines: [Line], thing: Thing) -> Bool {
+  line = lines.last() else return thing.home == tale
+  match line.event {
+    :arrives(other, _) if other == thing => true
+    :departs(other, _) if other == thing => false
+    else => is_present(tale, lines[..lines.size - 1], thing)
+  }
+}
+
+// Whether the listener has heard the trouble begin, and is waiting to hear it mended.
+pub spec fn is_open(lines: [Line], trouble: Trouble) -> Bool {
+  line = lines.last() else return false
+  match line.event {
+    :begins(other) if other == trouble => true
+    :mends(other, _) if other == trouble => false
+    else => is_open(lines[..lines.size - 1], trouble)
+  }
+}
+
+pub spec fn was_mended(lines: [Line], trouble: Trouble) -> Bool {
+  lines.any(line => line.event is :mends(other, _) and other == trouble)
+}
+
+spec fn can_follow(tale: Tale, lines: [Line], event: Event) -> Bool {
+  match event {
+    :arrives(thing, _) => not is_present(tale, lines, thing)
+    :departs(thing, _) => is_present(tale, lines, thing)
+    :begins(trouble) => trouble.tale == tale and not is_open(lines, trouble)
+    :resumes(trouble) => is_open(lines, trouble)
+    :mends(trouble, helper) =>
+      is_open(lines, trouble) and is_present(tale, lines, helper) and helper.has(trouble.need)
+  }
+}
+
+pub spec fn is_coherent(tale: Tale, lines: [Line]) -> Bool {
+  line = lines.last() else return true
+  earlier = lines[..lines.size - 1]
+  is_coherent(tale, earlier) and can_follow(tale, earlier, line.event)
+}

@@ -1,0 +1,122 @@
+// One tale as it stands: who is in it, what's wrong, and all that Grandmother has told of it.
+import ./cast { Tale, Thing }
+import ./story { Event, Line, is_coherent, is_open, is_present, was_mended }
+import ./troubles { Trouble }
+
+pub type Strand {
+  pub readonly tale: Tale,
+  pub readonly things: List<Thing>,
+  // The troubles that the tale set out with.
+  pub readonly chapters: List<Trouble>,
+  // The troubles left to mend, in order. The tale is held up at the first.
+  pub readonly troubles: List<Trouble>,
+  pub readonly lines: List<Line> = [],
+  // The snags that could still happen.
+  snags: List<Trouble>,
+  // The troubles that have begun. There are several when a snag has interrupted another.
+  begun: Set<Trouble> = Set(),
+}
+  claim is_coherent(@tale, @lines)
+  // Nothing comes or goes without a mention.
+  claim every thing: Thing { @things.has(thing) == is_present(@tale, @lines, thing) }
+  claim every trouble: Trouble { @begun.has(trouble) == is_open(@lines, trouble) }
+  // No trouble is skipped, or begun and then forgotten.
+  claim every trouble in @chapters { @troubles.has(trouble) or was_mended(@lines, trouble) }
+  claim every trouble in @begun { @troubles.has(trouble) }
+  claim every trouble in @troubles { trouble.tale == @tale }
+  claim every snag in @snags { snag.tale == @tale }
+
+// Takes this tale's troubles from a plot that has those of all three.
+pub fn Strand.new(tale: Tale, plot: [Trouble]) -> Strand {
+  claim result.tale == tale and result.is_told_out()
+  claim every thing: Thing { result.things.has(thing) == (thing.home == tale) }
+
+  chapters = plot.filter(trouble => trouble.tale == tale and trouble.cause is none)
+  var strand = Strand {
+    tale,
+    things: Thing.all.filter(thing => thing.home == tale),
+    chapters,
+    troubles: chapters,
+    snags: plot.filter(trouble => trouble.tale == tale and trouble.cause is not none),
+  }
+
+  strand.tell_on(0)
+  strand
+}
+
+pub fn Strand.is_happy(self) -> Bool {
+  claim if result {
+    every trouble in @chapters { was_mended(@lines, trouble) }
+  }
+
+  claim if result {
+    every trouble: Trouble { not is_open(@lines, trouble) }
+  }
+
+  @troubles.is_empty()
+}
+
+// Whether the tale has gone as far as it can with the things that it has.
+pub spec fn Strand.is_told_out(self) -> Bool {
+  trouble = @troubles.first() else return true
+  is_open(@lines, trouble) and every thing in @things { not thing.has(trouble.need) }
+}
+
+// The trouble that carrying the thing off would cause.
+pub fn Strand.snag_for(self, thing: Thing) -> Trouble? {
+  @snags.first_where(snag => snag.cause == thing)
+}
+
+pub fn Strand.give(edit self, thing: Thing, to: Tale, crossing: Int) {
+  proved require @things.has(thing)
+  claim @tale == old @tale and @is_told_out()
+  claim every other: Thing {
+    @things.has(other) == (other != thing and (old @things).has(other))
+  }
+
+  claim @lines.has(Line { crossing, event: :departs(thing, to) })
+  claim every line in old @lines { @lines.has(line) }
+
+  @things.retain(other => other != thing)
+  @lines.push(Line { crossing, event: :departs(thing, to) })
+  if @snag_for(thing) is some(snag) {
+    @snags.retain(other => other != snag)
+    @troubles.insert(0, snag)
+  }
+
+  @tell_on(crossing)
+}
+
+pub fn Strand.receive(edit self, thing: Thing, from: Tale, crossing: Int) {
+  proved require not @things.has(thing)
+  claim @tale == old @tale and @is_told_out()
+  claim @things == old @things + [thing]
+  claim @lines.has(Line { crossing, event: :arrives(thing, from) })
+  claim every line in old @lines { @lines.has(line) }
+
+  @things.push(thing)
+  @lines.push(Line { crossing, event: :arrives(thing, from) })
+  @tell_on(crossing)
+}
+
+// Mends one trouble after another, until there's one that nothing here can help with.
+fn Strand.tell_on(edit self, crossing: Int) {
+  claim @tale == old @tale and @things == old @things and @is_told_out()
+  claim every line in old @lines { @lines.has(line) }
+
+  var has_mended = false
+  while @troubles.first() is some(trouble) {
+    if not @begun.has(trouble) {
+      @begun.add(trouble)
+      @lines.push(Line { crossing, event: :begins(trouble) })
+    } else if has_mended {
+      @lines.push(Line { crossing, event: :resumes(trouble) })
+    }
+
+    helper = @things.last_where(thing => thing.has(trouble.need)) else return
+    @troubles.retain(other => other != trouble)
+    @begun.swap_remove(trouble)
+    @lines.push(Line { crossing, event: :mends(trouble, helper) })
+    has_mended = true
+  }
+}
