@@ -1,0 +1,74 @@
+// Turns a strand's events into what Grandmother says.
+import ../rules/cast { Tale, Thing }
+import ../rules/story { Event, Line }
+import ../rules/strand { Strand }
+import ./journeys { arrival, departure }
+import ./plights { onset, plight }
+import ./rescues { rescue }
+
+pub type Mood = plain | trouble | relief
+pub data Remark { mood: Mood, words: Text }
+
+// All that's told of one tale at one crossing.
+pub data Passage { key crossing: Int, remarks: List<Remark> }
+
+// Gives the tale so far, from its opening. Crossings that passed it by are left out.
+pub fn passages(strand: Strand) -> List<Passage> {
+  var told: List<Passage> = [
+    Passage { crossing: 0, remarks: [Remark { mood: :plain, words: opening(strand.tale) }] },
+  ]
+  for i, line in strand.lines {
+    if told[told.size - 1].crossing != line.crossing {
+      told.push(Passage { crossing: line.crossing, remarks: [] })
+    }
+
+    told[told.size - 1].remarks.push(remark(strand.tale, line.event, strand.lines[..i]))
+  }
+
+  told
+}
+
+fn remark(tale: Tale, event: Event, earlier: [Line]) -> Remark {
+  match event {
+    :arrives(thing, from) => Remark {
+      mood: :plain,
+      words: arrival(thing, from, tale, has_left(thing, earlier)),
+    }
+    :departs(thing, to) => Remark {
+      mood: :plain,
+      words: departure(thing, to, has_left(thing, earlier)),
+    }
+    :begins(trouble) => Remark { mood: :trouble, words: onset(trouble) }
+    :resumes(trouble) => Remark {
+      mood: :trouble,
+      words: "But {plight(trouble).who} was still {plight(trouble).state}.",
+    }
+    :mends(trouble, helper) => Remark {
+      mood: :relief,
+      words: rescue(trouble, helper) else panic("a helper lacks the quality"),
+    }
+  }
+}
+
+fn has_left(thing: Thing, lines: [Line]) -> Bool {
+  lines.any(line => line.event is :departs(other, _) and other == thing)
+}
+
+// What Grandmother says of the tale as she ties the ribbon.
+pub fn ending(strand: Strand) -> Text {
+  trouble = strand.troubles.first() else return happy_ending(strand.tale)
+  left = plight(trouble)
+  "And when the school bell rang, {left.who} was still {left.state}. The rest will have to keep, my dear."
+}
+
+table opening(tale: Tale) -> Str {
+  :farm => "Once, Farmer Odo set his heart on growing the biggest turnip at the Fair. He had a ladder, a goose, a sheep and a honeypot, and no luck at all."
+  :moon => "Once, the Moon leaned out too far and fell onto Midnight Hill. A little star, an owl, a rain cloud and a fiddling cat came to see how she would get home."
+  :sea  => "Once, Captain Pia set sail with a birthday parcel for the Farthest Island. She took a whale, a kettle and an octopus, and a lighthouse, just in case."
+}
+
+table happy_ending(tale: Tale) -> Str {
+  :farm => "So the turnip grew too big to take to the Fair, and they held the Fair on top of it instead. Farmer Odo wears the blue ribbon to this day."
+  :moon => "So the Moon, with nothing left to weigh on her, rose off the hill like a soap bubble. Look out tonight, and you will see that she got home."
+  :sea  => "So Captain Pia reached the Farthest Island just as the candles were lit. And what was in the parcel? Three ribbons, my dear. You are wearing them."
+}
