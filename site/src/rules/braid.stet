@@ -1,5 +1,5 @@
 // The braid, which is all that there is to know about one morning's game.
-import ./cast { Tale, Thing }
+import ./cast { Quality, Tale, Thing }
 import ./mornings { Morning }
 import ./story { Line }
 import ./strand { Strand }
@@ -60,6 +60,15 @@ pub fn Braid.carried(self) -> List<Thing> { @crossings.map(crossing => crossing.
 pub fn Braid.is_done(self) -> Bool { @crossings.size == braid_length }
 
 pub fn Braid.happy_endings(self) -> Int { Tale.all.count(tale => @strand(tale).is_happy()) }
+
+// A tale that's held up for want of the quality. The middle one comes first, as it's the nearest.
+pub fn Braid.waiting_for(self, quality: Quality) -> Tale? {
+  for tale in [@middle.tale, @left.tale, @right.tale] {
+    if @strand(tale).troubles.first()?.need == quality { return tale }
+  }
+
+  none
+}
 
 // Hair is braided from each side in turn. Taking the same side twice running makes a twist.
 pub fn Braid.would_twist(self, side: Side) -> Bool { @crossings.last()?.side == side }

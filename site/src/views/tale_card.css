@@ -1,0 +1,113 @@
+.tales {
+  --gap: 14px;
+  --step-x: calc(100% + var(--gap));
+  --step-y: 0px;
+  display: grid;
+  grid-template-columns: repeat(3, minmax(0, 1fr));
+  gap: var(--gap);
+  outline: none;
+}
+
+.tale {
+  position: relative;
+  overflow: hidden;
+  border-radius: 14px;
+  background: var(--paper);
+  box-shadow: var(--lift);
+}
+
+.tale[data-place="middle"] { box-shadow: 0 0 0 3px var(--ribbon), var(--lift); }
+
+.place {
+  display: flex;
+  justify-content: space-between;
+  align-items: center;
+  padding: 4px 12px;
+  background: var(--deep);
+  color: white;
+  font: 600 0.8rem/1.5 var(--font-sans);
+}
+
+.place span { display: flex; align-items: center; gap: 6px; }
+.place small { color: inherit; font: italic 0.8rem var(--font-sans); }
+
+h2 { padding: 9px 12px 2px; color: var(--deep); font-size: 1.25rem; }
+
+.needs { padding: 0 12px 8px; }
+.plight::first-letter, .noun::first-letter { text-transform: uppercase; }
+.need { margin-block: 2px; font-weight: 700; }
+.need strong { padding: 1px 10px 2px; border-radius: 1em; background: var(--deep); color: white; }
+.need :global(svg) { margin-right: 5px; fill: currentColor; }
+.later { color: var(--faded); font: 0.8rem/1.6 var(--font-sans); }
+
+.things {
+  display: grid;
+  grid-template-columns: repeat(auto-fill, minmax(128px, 1fr));
+  gap: 6px;
+  margin: 0;
+  padding: 8px;
+  background: var(--wash);
+  list-style: none;
+}
+
+.things li { margin: 0; }
+
+.thing {
+  position: relative;
+  display: grid;
+  grid-template-columns: 40px minmax(0, 1fr);
+  align-content: center;
+  gap: 0 3px;
+  width: 100%;
+  height: 100%;
+  padding: 5px 2px 5px 3px;
+  border: 1px solid var(--ribbon);
+  border-radius: 10px;
+  background: white;
+  box-shadow: 0 2px 0 var(--ribbon);
+  color: var(--ink);
+  text-align: left;
+  white-space: normal;
+  cursor: pointer;
+  transition: translate 120ms, box-shadow 120ms;
+}
+
+.thing:enabled:hover { translate: 0 -2px; box-shadow: 0 4px 0 var(--ribbon); }
+.thing:disabled { border-color: transparent; background: none; box-shadow: none; opacity: 1; cursor: default; }
+
+.noun { grid-column: 2; padding-left: 2px; font: 700 0.95rem/1.2 var(--font-heading); }
+.qualities { grid-column: 2; color: var(--faded); font: 0.72rem/1.5 var(--font-sans); word-spacing: -2px; }
+.quality { padding: 1px 2px; border-radius: 5px; }
+.wanted { padding-inline: 3px; background: var(--deep); color: white; }
+
+.missed {
+  position: absolute;
+  top: -5px;
+  right: -3px;
+  width: 17px;
+  border-radius: 50%;
+  background: var(--berry);
+  color: white;
+  font: 700 12px/17px var(--font-sans);
+  text-align: center;
+}
+
+.latest { padding: 10px 12px 14px; font-size: 0.97rem; line-height: 1.38; }
+
+/* The cards are already in their new places, and slide there from their old ones. */
+[data-crossing="left"] { --from: -1; }
+[data-crossing="right"] { --from: 1; }
+[data-crossing] [data-place="middle"] { z-index: 1; animation: pass-over 600ms ease-in-out; }
+
+[data-crossing="left"] [data-place="left"],
+[data-crossing="right"] [data-place="right"] { animation: pass-under 600ms ease-in-out; }
+
+@keyframes pass-over {
+  from { translate: calc(var(--from) * var(--step-x)) calc(var(--from) * var(--step-y)); }
+  50% { scale: 1.04; rotate: calc(var(--from) * -3deg); box-shadow: 0 24px 40px #3b241566; }
+}
+
+@keyframes pass-under {
+  from { translate: calc(var(--from) * var(--step-x) * -1) calc(var(--from) * var(--step-y) * -1); }
+  50% { scale: 0.92; filter: brightness(0.85); }
+}

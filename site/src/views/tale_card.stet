@@ -1,0 +1,107 @@
+// The three tales side by side, in the order that their strands lie.
+import icons { Icon }
+import ../game
+import ../rules/braid { Side }
+import ../rules/cast { Quality, Thing }
+import ../rules/strand { Strand }
+import ../words/narration { passages }
+import ../words/plights { plight }
+import ./prose { Prose }
+
+pub view TaleCards() {
+  live moving = if game.cross.running { game.braid.crossings.last()?.side } else { none }
+
+  <div id="tales" class="tales" tabindex="-1" data-crossing={@moving?.name}>
+    <TaleCard key={game.braid.left.tale} strand={game.braid.left} side={Side.left}/>
+    <TaleCard key={game.braid.middle.tale} strand={game.braid.middle} side={none}/>
+    <TaleCard key={game.braid.right.tale} strand={game.braid.right} side={Side.right}/>
+  </div>
+}
+
+// `side` is none for the middle strand.
+view TaleCard(strand: Strand, side: Side?) {
+  <section
+    class="tale tale-{strand.tale.name}"
+    data-place={side?.name else "middle"}
+    aria-label={strand.tale.title}
+  >
+    <Place side={side}/>
+    <h2>{strand.tale.title}</h2>
+    <Needs strand={strand}/>
+    <ul class="things">
+      for thing in strand.things {
+        <li>
+          <ThingButton
+            thing={thing}
+            can_cross={side is not none}
+            is_missed={strand.snag_for(thing) is not none}
+          />
+        </li>
+      }
+    </ul>
+    if passages(strand).last() is some(passage) {
+      <div class="latest"><Prose passage={passage}/></div>
+    }
+  </section>
+}
+
+view Place(side: Side?) {
+  <p class="place">
+    match side {
+      some(:left) => <span>"Left strand" <Icon name={icons.redo}/></span>
+      some(:right) => <span><Icon name={icons.undo}/> "Right strand"</span>
+      none => <span>"Middle strand"</span>
+    }
+    if side is some(outer) {
+      if game.braid.would_twist(outer) { <small>"would twist"</small> }
+    } else {
+      <small>"gets what you carry"</small>
+    }
+  </p>
+}
+
+view Needs(strand: Strand) {
+  <div class="needs">
+    if strand.troubles.first() is some(trouble) {
+      <p class="plight">"{plight(trouble).who} is {plight(trouble).state}."</p>
+      <p class="need">"Needs something " <strong>{trouble.need.name}</strong></p>
+      later = strand.troubles[1..].map(next => next.need.name).join(", ")
+      <p class="later">
+        if later.is_empty() { "and that’s all" } else { "then {later}" }
+      </p>
+    } else {
+      <p class="plight">"Nothing is left to mend."</p>
+      <p class="need"><strong><Icon name={icons.heart}/> "All is well"</strong></p>
+      <p class="later">"keep it so until the bell"</p>
+    }
+  </div>
+}
+
+view ThingButton(thing: Thing, can_cross: Bool, is_missed: Bool) {
+  <button
+    class="thing"
+    aria-label="Carry the {thing.noun}"
+    aria-describedby="about-{thing.name}"
+    disabled={not can_cross}
+    on.click={game.cross(thing)}
+  >
+    <span class="noun">{thing.noun}</span>
+    <span id="about-{thing.name}" class="qualities">
+      <QualityTag quality={thing.first}/> " " <QualityTag quality={thing.second}/>
+      if is_missed {
+        <span class="missed" role="img" aria-label="will be missed">"!"</span>
+      }
+    </span>
+  </button>
+}
+
+// A quality takes the color of a tale that's waiting for it.
+view QualityTag(quality: Quality) {
+  live wanted_by = game.braid.waiting_for(quality)
+
+  if @wanted_by is some(tale) {
+    <span class="quality wanted tale-{tale.name}">{quality.name}</span>
+  } else {
+    <span class="quality">{quality.name}</span>
+  }
+}
