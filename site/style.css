@@ -42,6 +42,10 @@ h1, h2, p { margin: 0; }
 .masthead h1 { font-size: 1.8rem; }
 .masthead em { color: var(--berry); }
 
+/* Every drawing has the same pen. An eye is a line of no length, with round ends. */
+.inked { fill: none; stroke: var(--ink); stroke-width: 1.3; stroke-linecap: round; stroke-linejoin: round; }
+.eyes { stroke-width: 2.8; }
+
 .mood-trouble { font-style: italic; }
 .mood-relief { color: var(--deep); font-weight: 700; }
 

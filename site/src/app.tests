@@ -1,5 +1,6 @@
 import test_tabs { css, open_tab, wait }
 import ./helpers { carry }
+import ./rules/cast { Thing }
 
 with test_tabs
 
@@ -36,4 +37,11 @@ test "a click is ignored while the cards are sliding" {
   tab.click("Carry the whale")
   wait(1s)
   expect tab.texts(css(".tale-sea .noun")).has("whale")
+}
+
+test "each thing's button has its own picture" {
+  tab = open_tab("/")
+  for thing in Thing.all {
+    expect tab.count(css("[aria-label='Carry the {thing.noun}'] [data-thing={thing.name}]")) == 1
+  }
 }

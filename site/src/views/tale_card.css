@@ -75,6 +75,7 @@ h2 { padding: 9px 12px 2px; color: var(--deep); font-size: 1.25rem; }
 .thing:enabled:hover { translate: 0 -2px; box-shadow: 0 4px 0 var(--ribbon); }
 .thing:disabled { border-color: transparent; background: none; box-shadow: none; opacity: 1; cursor: default; }
 
+.thing :global(svg) { grid-row: span 2; width: 40px; height: 40px; }
 .noun { grid-column: 2; padding-left: 2px; font: 700 0.95rem/1.2 var(--font-heading); }
 .qualities { grid-column: 2; color: var(--faded); font: 0.72rem/1.5 var(--font-sans); word-spacing: -2px; }
 .quality { padding: 1px 2px; border-radius: 5px; }

@@ -1,5 +1,6 @@
 // The three tales side by side, in the order that their strands lie.
 import icons { Icon }
+import ../art/things { ThingIcon }
 import ../game
 import ../rules/braid { Side }
 import ../rules/cast { Quality, Thing }
@@ -85,6 +86,7 @@ view ThingButton(thing: Thing, can_cross: Bool, is_missed: Bool) {
     disabled={not can_cross}
     on.click={game.cross(thing)}
   >
+    <ThingIcon thing={thing}/>
     <span class="noun">{thing.noun}</span>
     <span id="about-{thing.name}" class="qualities">
       <QualityTag quality={thing.first}/> " " <QualityTag quality={thing.second}/>
