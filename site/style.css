@@ -18,7 +18,7 @@
 .tale-moon { --ribbon: #a893f0; --deep: #51409c; --wash: #ece7fb; }
 .tale-sea { --ribbon: #41bfb4; --deep: #0d6b70; --wash: #dcf3ee; }
 
-body { background: var(--table); }
+:root, body, .page { background: var(--table); }
 h1, h2, p { margin: 0; }
 
 .page {
@@ -41,6 +41,17 @@ h1, h2, p { margin: 0; }
 
 .masthead h1 { font-size: 1.8rem; }
 .masthead em { color: var(--berry); }
+
+/* The picture's column is as wide as lets the whole braid fit in the window. */
+.kitchen {
+  display: grid;
+  grid-template-columns: min((100vh - 76px) * 320 / 750, 24vw, 400px) minmax(0, 1fr);
+  align-items: start;
+  gap: 16px;
+}
+
+.stool { position: sticky; top: 10px; }
+.telling { display: grid; grid-template-columns: minmax(0, 1fr); gap: 14px; }
 
 /* Every drawing has the same pen. An eye is a line of no length, with round ends. */
 .inked { fill: none; stroke: var(--ink); stroke-width: 1.3; stroke-linecap: round; stroke-linejoin: round; }

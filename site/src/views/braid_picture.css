@@ -1,0 +1,11 @@
+.picture { display: block; width: 100%; border-radius: 14px; box-shadow: var(--lift); }
+
+.lock { fill: none; stroke-linejoin: round; }
+/* The hair starts just after its ribbon, which hides the seam between two locks. */
+.lock path:not(.ribbon) { stroke-dasharray: 0 0.8 9999; }
+.ribbon { stroke: var(--ribbon); }
+.silk { fill: var(--ribbon); }
+.hands { transition: translate 500ms ease-in-out; }
+.charm > *, .bow { animation: pop 600ms cubic-bezier(0.3, 1.6, 0.6, 1); }
+
+@keyframes pop { from { scale: 0; } }

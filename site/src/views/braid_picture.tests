@@ -1,0 +1,24 @@
+import test_tabs { css, open_tab }
+import ../helpers { carry }
+
+with test_tabs
+
+test "each crossing lays its strand on top, and hangs its thing on its own side" {
+  tab = open_tab("/")
+  carry(tab, [:ladder, :whale, :goose])
+  expect tab.count(css(".lock")) == 6
+  expect tab.count(css(".lock.tale-farm + .lock.tale-sea + .lock.tale-farm + :not(.lock)")) == 1
+  expect tab.attribute(css(".charm:has([data-thing=ladder])"), "transform") == "translate(98 219)"
+  expect tab.attribute(css(".charm:has([data-thing=whale])"), "transform") == "translate(222 249)"
+  expect tab.attribute(css(".charm:has([data-thing=goose])"), "transform") == "translate(222 279)"
+}
+
+test "the clock reaches eight as the bow is tied" {
+  tab = open_tab("/")
+  expect tab.attribute(css(".minute-hand"), "transform") == "rotate(-90)"
+  carry(tab, [:goose; 14])
+  expect tab.count(css(".bow")) == 0
+  carry(tab, [:goose])
+  expect tab.attribute(css(".minute-hand"), "transform") == "rotate(0)"
+  expect tab.count(css(".bow")) == 1 and tab.count(css(".charm")) == 15
+}
