@@ -55,6 +55,7 @@ h1, h2, p { margin: 0; }
 
 /* Every drawing has the same pen. An eye is a line of no length, with round ends. */
 .inked { fill: none; stroke: var(--ink); stroke-width: 1.3; stroke-linecap: round; stroke-linejoin: round; }
+.scene { display: block; width: 100%; }
 .eyes { stroke-width: 2.8; }
 
 .mood-trouble { font-style: italic; }

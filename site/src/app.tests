@@ -26,6 +26,7 @@ test "a crossing swaps two tales, and moves one thing between them" {
     == ["little star", "owl", "rain cloud", "fiddling cat", "ladder"]
   expect tab.texts(css(".tale-farm .plight")) == ["the farmer is stuck in the hayloft."]
   expect tab.texts(css(".need strong")) == ["warm", "tall", "sweet"]
+  expect tab.attribute(css(".tale-farm .scene"), "data-trouble") == "hayloft"
   expect tab.has_text(css(".tale-moon .latest"), "Down came the Moon")
   expect tab.texts(css(".place small")) == ["would twist", "gets what you carry"]
   expect tab.count(css(".missed")) == 0

@@ -1,5 +1,6 @@
 // The three tales side by side, in the order that their strands lie.
 import icons { Icon }
+import ../art/scene { Scene }
 import ../art/things { ThingIcon }
 import ../game
 import ../rules/braid { Side }
@@ -27,6 +28,7 @@ view TaleCard(strand: Strand, side: Side?) {
     aria-label={strand.tale.title}
   >
     <Place side={side}/>
+    <Scene tale={strand.tale} trouble={strand.troubles.first()}/>
     <h2>{strand.tale.title}</h2>
     <Needs strand={strand}/>
     <ul class="things">
