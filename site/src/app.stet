@@ -1,5 +1,7 @@
+import widgets/dialog
 import ./game
 import ./views/braid_picture { BraidPicture }
+import ./views/grandmother { Grandmother }
 import ./views/tale_card { TaleCards }
 
 view Page() {
@@ -7,7 +9,8 @@ view Page() {
     <header class="masthead"><h1>"Three Tales, " <em>"One Braid"</em></h1></header>
     <main class="kitchen">
       <div class="stool"><BraidPicture braid={game.braid}/></div>
-      <div class="telling"><TaleCards/></div>
+      <div class="telling"><Grandmother/><TaleCards/></div>
     </main>
+    <dialog.ConfirmDialog/>
   </div>
 }

@@ -13,7 +13,7 @@ test "the page opens on three tales, and says what each needs" {
   expect tab.texts(css(".wanted.tale-moon")) == ["tall", "tall"]
   expect tab.texts(css(".wanted.tale-sea")) == ["sweet"]
   expect tab.is_disabled("Carry the owl") and not tab.is_disabled("Carry the whale")
-  expect tab.count(css(".missed")) == 1 and tab.is_visible(css("#about-ladder .missed"))
+  expect tab.count(css(".thing .missed")) == 1 and tab.is_visible(css("#about-ladder .missed"))
 }
 
 test "a crossing swaps two tales, and moves one thing between them" {
@@ -29,7 +29,7 @@ test "a crossing swaps two tales, and moves one thing between them" {
   expect tab.attribute(css(".tale-farm .scene"), "data-trouble") == "hayloft"
   expect tab.has_text(css(".tale-moon .latest"), "Down came the Moon")
   expect tab.texts(css(".place small")) == ["would twist", "gets what you carry"]
-  expect tab.count(css(".missed")) == 0
+  expect tab.count(css(".thing .missed")) == 0
 }
 
 test "a click is ignored while the cards are sliding" {

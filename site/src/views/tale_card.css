@@ -93,6 +93,9 @@ h2 { padding: 9px 12px 2px; color: var(--deep); font-size: 1.25rem; }
   text-align: center;
 }
 
+.legend { color: var(--faded); font: 0.8rem/1.5 var(--font-sans); text-align: center; }
+.legend .missed { position: static; display: inline-block; }
+
 .latest { padding: 10px 12px 14px; font-size: 0.97rem; line-height: 1.38; }
 
 /* The cards are already in their new places, and slide there from their old ones. */

@@ -18,6 +18,10 @@ pub view TaleCards() {
     <TaleCard key={game.braid.middle.tale} strand={game.braid.middle} side={none}/>
     <TaleCard key={game.braid.right.tale} strand={game.braid.right} side={Side.right}/>
   </div>
+  <p class="legend">
+    "A coloured word is one that the tale of that colour needs now. "
+    <span class="missed">"!"</span> " marks something that will be missed if it leaves."
+  </p>
 }
 
 // `side` is none for the middle strand.
@@ -87,6 +91,10 @@ view ThingButton(thing: Thing, can_cross: Bool, is_missed: Bool) {
     aria-describedby="about-{thing.name}"
     disabled={not can_cross}
     on.click={game.cross(thing)}
+    on.pointermove={game.consider(thing)}
+    on.pointerleave={game.consider(none)}
+    on.focus={game.consider(thing)}
+    on.blur={game.consider(none)}
   >
     <ThingIcon thing={thing}/>
     <span class="noun">{thing.noun}</span>

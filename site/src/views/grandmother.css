@@ -1,0 +1,37 @@
+.grandmother {
+  display: grid;
+  grid-template-columns: auto minmax(0, 1fr) auto;
+  align-items: center;
+  gap: 6px 16px;
+}
+
+.grandmother :global(.portrait) { width: 88px; height: 88px; border-radius: 50%; box-shadow: var(--lift); }
+
+/* This has room for her longest speech, so that the cards don't move as the pointer passes over. */
+.speech {
+  position: relative;
+  display: grid;
+  align-items: center;
+  min-height: calc(3lh + 16px);
+  padding: 8px 16px;
+  border-radius: 14px;
+  background: var(--paper);
+  box-shadow: var(--lift);
+  font-size: 1.12rem;
+  line-height: 1.3;
+}
+
+.speech::before {
+  content: "";
+  position: absolute;
+  top: calc(50% - 7px);
+  left: -7px;
+  width: 14px;
+  height: 14px;
+  background: inherit;
+  rotate: 45deg;
+}
+
+.requests { display: grid; justify-items: end; gap: 8px; font-family: var(--font-sans); }
+.count { color: var(--faded); font-size: 0.85rem; font-weight: 600; }
+.buttons { display: flex; flex-wrap: wrap; gap: 6px; }

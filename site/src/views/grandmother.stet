@@ -1,0 +1,46 @@
+// Grandmother's speech, and the buttons that ask something of her.
+import icons { Icon }
+import ../art/portrait { Portrait }
+import ../game
+import ../rules/braid { braid_length }
+import ../words/asides { aside, musing }
+import ../words/narration { passages }
+import ./prose { Prose }
+
+pub view Grandmother() {
+  <section class="grandmother">
+    <Portrait/>
+    <p class="speech">{game.prospect.map(musing) else aside(game.braid)}</p>
+    <div class="requests">
+      <p class="count">
+        "{game.braid.crossings.size} of {braid_length} crossings · {game.braid.twists().with_noun("twist", "twists")}"
+      </p>
+      <Buttons/>
+    </div>
+    <Announcement/>
+  </section>
+}
+
+view Buttons() {
+  live is_unbraided = game.braid.crossings.is_empty()
+
+  <div class="buttons">
+    <button class="small" disabled={@is_unbraided} on.click={game.undo()}>
+      <Icon name={icons.undo_2}/>"Undo"
+    </button>
+    <button class="small" disabled={@is_unbraided} on.click={game.comb_out()}>
+      <Icon name={icons.rotate_ccw}/>"Start over"
+    </button>
+  </div>
+}
+
+// Tells a screen reader what the last crossing did to both of its tales.
+view Announcement() {
+  <div class="sr-only" role="status">
+    if game.braid.crossings.last() is some(crossing) {
+      for tale in [crossing.under, crossing.over] {
+        if passages(game.braid.strand(tale)).last() is some(passage) { <Prose passage={passage}/> }
+      }
+    }
+  </div>
+}

@@ -1,0 +1,48 @@
+import test_tabs { css, open_tab }
+import ../helpers { carry }
+
+with test_tabs
+
+test "Grandmother says what a thing would do before it's carried" {
+  tab = open_tab("/")
+  tab.hover("Carry the ladder")
+  expect tab.texts(css(".speech")) == [
+    "The ladder, to Midnight Hill? That’s just what is needed there. Mind, it would leave the farmer stuck in the hayloft.",
+  ]
+  carry(tab, [:ladder])
+  expect tab.has_text(css(".speech"), "The strand that crossed lies in the middle now")
+  tab.focus("Carry the whale")
+  expect tab.texts(css(".speech"))
+    == ["The whale, to the farm? That wouldn’t mend anything just yet."]
+}
+
+test "she counts the troubles that one crossing would set rolling" {
+  tab = open_tab("/")
+  carry(tab, [:sheep])
+  tab.focus("Carry the rain cloud")
+  expect tab.has_text(css(".speech"), "see 2 troubles mended")
+}
+
+test "undo takes back one crossing, even while the cards are sliding" {
+  tab = open_tab("/")
+  expect tab.is_disabled("Undo")
+  carry(tab, [:ladder])
+  before = tab.texts(css(".tale"))
+  tab.click("Carry the owl")
+  expect tab.texts(css(".count")) == ["2 of 15 crossings · 1 twist"]
+  tab.click("Undo")
+  expect tab.texts(css(".tale")) == before
+  carry(tab, [:whale])
+  expect tab.texts(css(".count")) == ["2 of 15 crossings · 0 twists"]
+}
+
+test "starting over asks first" {
+  tab = open_tab("/")
+  carry(tab, [:ladder, :whale])
+  tab.click("Start over")
+  tab.click("Keep it")
+  expect tab.count(css(".charm")) == 2
+  tab.click("Start over")
+  tab.click("Comb it out")
+  expect tab.count(css(".charm")) == 0
+}

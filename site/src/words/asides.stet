@@ -1,0 +1,58 @@
+// What Grandmother says to the child between the tales.
+import ../rules/braid { Braid, braid_length }
+import ../rules/outlook { Outlook }
+import ./plights { plight }
+
+// There's one for each crossing that's still to come, and the first few teach the game.
+const asides: [Str; braid_length] = [
+  "Three tales, my dear, and fifteen crossings to mend them before school. Pick something from the left or right strand, and I’ll carry it over into the middle one.",
+  "There! The strand that crossed lies in the middle now, so it’s next to be given something. See what it needs, and look for that word on either side.",
+  "Left, then right, then left makes a neat braid. You may take the same side twice, if you don’t mind a twist.",
+  "If nothing fits just now, carry something that a tale will want later, or that it can pass along.",
+  "Hold still, wriggler. Each tale needs its things in order, but it will use whatever it has been keeping.",
+  "Have you got your spelling book? Well, don’t look now.",
+  "My own grandmother could tell five at once. But then, I had more hair.",
+  "What’s this, a twig? Is it a twig you were keeping?",
+  "Past halfway. No, I am not making it up as I go along. You are.",
+  "That was not a pull. You would know a pull.",
+  "Five minutes. I can hear the children next door losing their shoes.",
+  "Of course it’s all true. I knew the goose.",
+  "Three more. Think carefully, and stop swinging your feet.",
+  "Two more. Now where did I put that bow?",
+  "Last one, my dear. Make it a good one.",
+]
+
+pub fn aside(braid: Braid) -> Text {
+  if braid.is_done() {
+    return "There’s the bell! {verdict(braid.happy_endings(), braid.twists())}"
+  }
+
+  if braid.happy_endings() == 3 {
+    return "All three mended, and hair to spare! Let them pay a few visits while I finish, so long as nobody is missed."
+  }
+
+  asides[braid.crossings.size]
+}
+
+table verdict(happy_endings: Int, twists: Int) -> Str {
+  3 | 0 => "Three happy endings, and not a hair out of place. I couldn’t have told it better myself."
+  3 | _ => "Three happy endings. Do it with no twists next time, and there’s a gold star in it."
+  2 | _ => "Two happy endings, and one poor soul left waiting. That’s better than most mornings."
+  1 | _ => "One happy ending is one more than we had at breakfast. Off you go."
+  _ | _ => "What a glorious muddle. Nobody is saved, but they’ve all had a nice outing."
+}
+
+pub fn musing(outlook: Outlook) -> Text {
+  help = match outlook.troubles_mended {
+    0 => "That wouldn’t mend anything just yet."
+    1 => "That’s just what is needed there."
+    else => "That would see {outlook.troubles_mended} troubles mended, one after another!"
+  }
+
+  harm = match outlook.snag {
+    some(snag) => " Mind, it would leave {plight(snag).who} {plight(snag).state}."
+    none => ""
+  }
+
+  "The {outlook.thing.noun}, to {outlook.to.place}? {help}{harm}"
+}
