@@ -58,7 +58,7 @@ h1, h2, p { margin: 0; }
 .scene { display: block; width: 100%; }
 .eyes { stroke-width: 2.8; }
 
-.mood-trouble { font-style: italic; }
+.mood-trouble { display: block; margin-top: 0.5em; font-style: italic; }
 .mood-relief { color: var(--deep); font-weight: 700; }
 
 @media (prefers-reduced-motion: reduce) {

@@ -2,14 +2,18 @@ import widgets/dialog
 import ./game
 import ./views/braid_picture { BraidPicture }
 import ./views/grandmother { Grandmother }
+import ./views/reader { Reader }
 import ./views/tale_card { TaleCards }
 
 view Page() {
   <div class="page light">
     <header class="masthead"><h1>"Three Tales, " <em>"One Braid"</em></h1></header>
     <main class="kitchen">
-      <div class="stool"><BraidPicture braid={game.braid}/></div>
-      <div class="telling"><Grandmother/><TaleCards/></div>
+      <div class="stool"><BraidPicture/></div>
+      <div class="telling">
+        <Grandmother/>
+        if game.reading is some(tale) { <Reader tale={tale}/> } else { <TaleCards/> }
+      </div>
     </main>
     <dialog.ConfirmDialog/>
   </div>

@@ -1,7 +1,7 @@
 // The page's state, and the only code that changes it.
 import widgets/dialog
-import ./rules/braid { Braid }
-import ./rules/cast { Thing }
+import ./rules/braid { Braid, Crossing }
+import ./rules/cast { Tale, Thing }
 import ./rules/outlook { outlook }
 
 // This is as long as the cards take to change places, in tale_card.css.
@@ -11,6 +11,17 @@ pub var braid = Braid(:monday)
 
 // The thing that has the pointer or the focus.
 var considered: Thing? = none
+
+// The strand that was picked to read, and the crossing that's pointed out in it.
+var opened: Tale? = none
+pub var bookmark: Int? = none
+
+// A finished braid is always being read, and opens at the tale that was given the last thing.
+pub live reading = if @opened is none and @braid.is_done() {
+  @braid.crossings.last()?.under
+} else {
+  @opened
+}
 
 pub live prospect = if @considered is some(thing) { outlook(@braid, thing) } else { none }
 
@@ -26,7 +37,7 @@ pub action cross(thing: Thing) {
 }
 
 pub fn undo() {
-  cross.stop()
+  look_afresh()
   var carried = @braid.carried()
   _ = carried.pop()
   @braid = Braid.replay(@braid.morning, carried) else panic("these were all carried before")
@@ -40,6 +51,32 @@ pub action comb_out() {
     accept: "Comb it out",
     decline: "Keep it",
   ) {
+    look_afresh()
     @braid = Braid(@braid.morning)
   }
 }
+
+// Forgets whatever was being looked at, since it may not be in the braid that comes next.
+fn look_afresh() {
+  cross.stop()
+  @considered = none
+  @opened = none
+  @bookmark = none
+}
+
+pub fn toggle_reading() {
+  if @opened is none { read_along(@braid.middle.tale) } else { look_afresh() }
+}
+
+pub fn read_along(tale: Tale) {
+  look_afresh()
+  @opened = tale
+}
+
+pub fn read_crossing(number: Int, crossing: Crossing) {
+  read_along(if @reading == crossing.over { crossing.over } else { crossing.under })
+  mark(number)
+  Window.scroll_into_view("passage-{number}")
+}
+
+pub fn mark(crossing: Int) { @bookmark = crossing }

@@ -8,3 +8,9 @@ pub fn carry(tab: BrowserTab, things: [Thing]) {
     wait(1s)
   }
 }
+
+// Ends all three of Monday's tales happily, with no twists.
+pub const neat_monday: List<Thing> = [
+  :ladder, :lighthouse, :cloud, :sheep, :cloud, :star, :honeypot, :whale, :honeypot, :goose,
+  :honeypot, :goose, :cloud, :kettle, :owl,
+]

@@ -11,6 +11,8 @@ pub type Side = left | right
 // The strand that was on `side` went over the middle one, and left `thing` in it.
 pub data Crossing { side: Side, thing: Thing, over: Tale, under: Tale }
 
+pub fn Crossing.touches(self, tale: Tale) -> Bool { @over == tale or @under == tale }
+
 pub type Braid {
   pub readonly morning: Morning,
   pub readonly left: Strand,

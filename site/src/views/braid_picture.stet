@@ -1,10 +1,13 @@
-// The braid as it grows, with a charm beside each crossing for the thing that it carried.
+// The braid as it grows, with a charm beside each crossing for the thing that it carried. A click
+// on a strand or a charm is a shortcut to the reader, which the keyboard reaches by its own button.
 import ../art/kitchen { ChildHead, ChildOnStool, Hand, Room, WallClock }
 import ../art/things { ThingArt }
 import ../art/weave { Lock, center_x }
+import ../game
 import ../rules/braid { Braid, Crossing, Side, braid_length }
 
-pub view BraidPicture(braid: Braid) {
+pub view BraidPicture() {
+  braid = game.braid
   made = braid.crossings.size
 
   <svg
@@ -25,7 +28,11 @@ pub view BraidPicture(braid: Braid) {
 }
 
 view LockOfHair(lock: Lock) {
-  <g class="lock tale-{lock.tale.name}">
+  <g
+    class="lock tale-{lock.tale.name}"
+    class.dim={game.reading is some(tale) and tale != lock.tale}
+    on.click={game.read_along(lock.tale)}
+  >
     <path d={lock.path} stroke="#3a281d" stroke-width="28"/>
     <path d={lock.path} stroke="#6b4128" stroke-width="25"/>
     <path d={lock.path} stroke="#93603c" stroke-width="19"/>
@@ -76,6 +83,9 @@ view Charm(number: Int, crossing: Crossing) {
 
   <g
     class="charm tale-{crossing.over.name}"
+    class.dim={game.reading is some(tale) and not crossing.touches(tale)}
+    class.marked={game.bookmark == number}
+    on.click={game.read_crossing(number, crossing)}
     transform="translate({center_x + lane * 62} {weave.crossing_y(number)})"
   >
     <path class="ribbon" d="M0 0H{lane * -48}" stroke-width="2"/>

@@ -25,6 +25,15 @@ view Buttons() {
   live is_unbraided = game.braid.crossings.is_empty()
 
   <div class="buttons">
+    if not game.braid.is_done() {
+      <button
+        class="small"
+        class.primary={game.reading is not none}
+        on.click={game.toggle_reading()}
+      >
+        if game.reading is none { <Icon name={icons.book_open}/>"Read" } else { "Braid on" }
+      </button>
+    }
     <button class="small" disabled={@is_unbraided} on.click={game.undo()}>
       <Icon name={icons.undo_2}/>"Undo"
     </button>

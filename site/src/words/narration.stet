@@ -2,6 +2,7 @@
 import ../rules/cast { Tale, Thing }
 import ../rules/story { Event, Line }
 import ../rules/strand { Strand }
+import ../rules/troubles { Trouble }
 import ./journeys { arrival, departure }
 import ./plights { onset, plight }
 import ./rescues { rescue }
@@ -10,7 +11,14 @@ pub type Mood = plain | trouble | relief
 pub data Remark { mood: Mood, words: Text }
 
 // All that's told of one tale at one crossing.
-pub data Passage { key crossing: Int, remarks: List<Remark> }
+pub data Passage {
+  key crossing: Int,
+  remarks: List<Remark>,
+  // What came or went, which is none in the opening.
+  thing: Thing? = none,
+  // The troubles that begin here, for their pictures.
+  troubles: List<Trouble> = [],
+}
 
 // Gives the tale so far, from its opening. Crossings that passed it by are left out.
 pub fn passages(strand: Strand) -> List<Passage> {
@@ -22,7 +30,10 @@ pub fn passages(strand: Strand) -> List<Passage> {
       told.push(Passage { crossing: line.crossing, remarks: [] })
     }
 
-    told[told.size - 1].remarks.push(remark(strand.tale, line.event, strand.lines[..i]))
+    edit passage = told[told.size - 1]
+    passage.remarks.push(remark(strand.tale, line.event, strand.lines[..i]))
+    if line.event is :arrives(thing, _) | :departs(thing, _) { passage.thing = thing }
+    if line.event is :begins(trouble) { passage.troubles.push(trouble) }
   }
 
   told

@@ -1,0 +1,81 @@
+// One strand read from end to end, as a picture book.
+import icons { Icon }
+import widgets/tabs
+import ../art/scene { Scene }
+import ../art/things { ThingIcon }
+import ../game
+import ../rules/cast { Tale }
+import ../rules/strand { Strand }
+import ../words/narration { Passage, ending, passages }
+import ./prose { Prose }
+
+pub view Reader(tale: Tale) {
+  <section class="reader tale-{tale.name}" aria-label="The tales">
+    <tabs.Tabs
+      id="strands"
+      aria-label="Strands"
+      items={Tale.all}
+      selected={tale}
+      on.select={game.read_along(value)}
+    >
+      view label(choice) { <StrandLabel strand={game.braid.strand(choice)}/> }
+    </tabs.Tabs>
+    <tabs.Panel id="strands">
+      <ol key={tale} class="passages">
+        for passage in passages(game.braid.strand(tale)) {
+          <PassageRow tale={tale} passage={passage}/>
+        }
+        if game.braid.is_done() { <EndingRow strand={game.braid.strand(tale)}/> }
+      </ol>
+    </tabs.Panel>
+  </section>
+}
+
+view StrandLabel(strand: Strand) {
+  <span class="label tale-{strand.tale.name}">
+    <b>{strand.tale.title}</b>
+    <small>
+      if not strand.is_happy() {
+        "{strand.troubles.size.with_noun("trouble", "troubles")} left"
+      } else {
+        <Icon name={icons.heart}/>
+        if game.braid.is_done() { "ends happily" } else { "all is well" }
+      }
+    </small>
+  </span>
+}
+
+view PassageRow(tale: Tale, passage: Passage) {
+  <li
+    id="passage-{passage.crossing}"
+    class.marked={game.bookmark == passage.crossing}
+    on.pointermove={game.mark(passage.crossing)}
+  >
+    <span class="bead">
+      if passage.thing is some(thing) {
+        <ThingIcon thing={thing}/>
+        <small><span class="sr-only">"Crossing "</span>"{passage.crossing}"</small>
+      } else {
+        <Icon name={icons.book_open}/>
+      }
+    </span>
+    <Prose passage={passage}/>
+    if not passage.troubles.is_empty() {
+      <div class="plates">
+        for trouble in passage.troubles { <Scene tale={tale} trouble={trouble}/> }
+      </div>
+    }
+  </li>
+}
+
+view EndingRow(strand: Strand) {
+  <li class="ending">
+    <span class="bead">
+      <Icon name={if strand.is_happy() { icons.heart } else { icons.bell_ring }}/>
+    </span>
+    <p>{ending(strand)}</p>
+    if strand.is_happy() {
+      <div class="plates"><Scene tale={strand.tale} trouble={none}/></div>
+    }
+  </li>
+}

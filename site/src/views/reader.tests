@@ -1,0 +1,55 @@
+import test_tabs { css, open_tab }
+import ../helpers { carry, neat_monday }
+
+with test_tabs
+
+test "a strand can be read so far, and the braiding taken up again" {
+  tab = open_tab("/")
+  carry(tab, [:ladder, :lighthouse, :cloud])
+  tab.click("Read")
+  tab.click(css(".label.tale-moon"))
+  expect tab.texts(css(".label small")) == ["4 troubles left", "3 troubles left", "4 troubles left"]
+  expect tab.texts(css(".bead small")) == ["Crossing 1", "Crossing 3"]
+  expect tab.texts(css("#passage-3 .prose"))
+    == ["The rain cloud felt a change in the weather, and went drifting off to the sea."]
+  expect tab.attribute(css("#passage-3 [data-thing]"), "data-thing") == "cloud"
+  expect tab.attribute(css("#passage-1 .scene"), "data-trouble") == "chill"
+  expect tab.count(css(".ending")) == 0
+
+  // Only the Moon's strand, and the charms of its crossings, stay bright.
+  expect tab.count(css(".lock.dim")) == 4 and tab.count(css(".lock.dim.tale-moon")) == 0
+  expect tab.attribute(css(".charm.dim [data-thing]"), "data-thing") == "lighthouse"
+
+  tab.click("Braid on")
+  carry(tab, [:sheep])
+  expect tab.count(css(".dim")) == 0
+}
+
+test "a charm opens its passage, and keeps to the strand that's being read if it can" {
+  tab = open_tab("/")
+  carry(tab, [:ladder, :lighthouse, :cloud])
+  tab.click(css(".charm [data-thing=lighthouse]"))
+  expect tab.has_text(css(".tale-farm li.marked"), "the lighthouse came stumping in")
+  tab.click(css(".charm [data-thing=ladder]"))
+  expect tab.has_text(css(".tale-farm li.marked"), "went striding off to Midnight Hill")
+}
+
+test "a well played morning has three happy endings" {
+  tab = open_tab("/")
+  carry(tab, neat_monday)
+  expect tab.has_text(css(".speech"), "Three happy endings, and not a hair out of place.")
+  expect tab.texts(css(".label small")) == ["ends happily", "ends happily", "ends happily"]
+  tab.click(css(".label.tale-sea"))
+  expect tab.has_text(css(".ending"), "Three ribbons, my dear.")
+  expect tab.count(css(".thing")) == 0
+}
+
+test "the bell ends unfinished tales too, and undo goes back to the last crossing" {
+  tab = open_tab("/")
+  carry(tab, [:goose; 15])
+  expect tab.has_text(css(".speech"), "What a glorious muddle.")
+  tab.click(css(".label.tale-moon"))
+  expect tab.has_text(css(".ending"), "the Moon was still caught in a pine tree")
+  tab.click("Undo")
+  expect tab.has_text(css(".speech"), "Last one") and tab.count(css(".thing")) == 12
+}
