@@ -1,13 +1,19 @@
 // The page's state, and the only code that changes it.
+import storage
 import widgets/dialog
 import ./rules/braid { Braid, Crossing }
 import ./rules/cast { Tale, Thing }
+import ./rules/mornings { Morning }
 import ./rules/outlook { outlook }
+import ./rules/week { Week }
 
 // This is as long as the cards take to change places, in tale_card.css.
 const crossing_time = 600ms
 
-pub var braid = Braid(:monday)
+live saved = storage.slot("week", Week(), on.outside_change: look_afresh())
+
+pub live progress = @saved.value
+pub live braid = @progress.braid()
 
 // The thing that has the pointer or the focus.
 var considered: Thing? = none
@@ -33,28 +39,39 @@ pub action cross(thing: Thing) {
   skip if running
 
   @considered = none
-  if @braid.cross(thing) { await sleep(crossing_time) }
+  var next = copy @braid
+  if not next.cross(thing) { return }
+  keep(next)
+  await sleep(crossing_time)
 }
 
 pub fn undo() {
   look_afresh()
   var carried = @braid.carried()
   _ = carried.pop()
-  @braid = Braid.replay(@braid.morning, carried) else panic("these were all carried before")
+  keep(Braid.replay(@braid.morning, carried) else panic("these were all carried before"))
 }
 
 pub action comb_out() {
   skip if running
 
+  morning = @braid.morning
   if await dialog.confirm(
     "Comb out this braid and start over?",
     accept: "Comb it out",
     decline: "Keep it",
   ) {
     look_afresh()
-    @braid = Braid(@braid.morning)
+    keep(Braid(morning))
   }
 }
+
+pub fn go_to(morning: Morning) {
+  look_afresh()
+  @saved.change(it => it.today = morning)
+}
+
+fn keep(next: Braid) { @saved.change(it => it.keep(next)) }
 
 // Forgets whatever was being looked at, since it may not be in the braid that comes next.
 fn look_afresh() {

@@ -11,6 +11,8 @@ pub table Morning | label: Str  | left: Tale | middle: Tale | right: Tale {
   friday          | "Friday"    | :sea       | :moon        | :farm
 }
 
+pub fn Morning.next(self) -> Morning? { Morning.all.get(Int(self) + 1) }
+
 // Lists the farm's troubles in order, then the Moon's, then the sea's, and then the snags.
 pub fn Morning.plot(self) -> List<Trouble> {
   parts: List<List<Trouble>> = match self {

@@ -40,6 +40,9 @@ view Buttons() {
     <button class="small" disabled={@is_unbraided} on.click={game.comb_out()}>
       <Icon name={icons.rotate_ccw}/>"Start over"
     </button>
+    if game.braid.is_done() and game.braid.morning.next() is some(next) {
+      <button class="small primary" on.click={game.go_to(next)}>"On to {next.label}"</button>
+    }
   </div>
 }
 

@@ -1,0 +1,66 @@
+import test_tabs { css, open_tab, wait }
+import ../helpers { carry, neat_monday }
+
+with test_tabs
+
+test "each morning keeps its own braid, even after a reload" {
+  tab = open_tab("/")
+  carry(tab, [:ladder, :whale])
+  tab.click("Read")
+  tab.click("Tuesday")
+  expect tab.texts(css(".need strong")) == ["winged", "sharp", "warm"]
+  carry(tab, [:cat])
+  tab.reload()
+  expect tab.attribute("Tuesday", "aria-pressed") == "true" and tab.count(css(".charm")) == 1
+  tab.click("Monday")
+  expect tab.count(css(".charm")) == 2
+}
+
+test "a twist costs the gold star, and a prize outlasts starting over" {
+  tab = open_tab("/")
+  carry(tab, neat_monday[..14])
+  expect tab.attribute(css("#prize-monday"), "aria-label") == "0 happy endings"
+  carry(tab, [:kettle])
+  expect tab.count(css("#prize-monday .won")) == 3
+  tab.click("Undo")
+  carry(tab, [:owl])
+  tab.click("Start over")
+  tab.click("Comb it out")
+  expect tab.attribute(css("#prize-monday"), "aria-label") == "a gold star"
+}
+
+test "one happy ending wins one heart, and leads on to the next morning" {
+  tab = open_tab("/")
+  carry(tab, neat_monday[..7])
+  carry(tab, [:owl; 8])
+  expect tab.has_text(css(".speech"), "One happy ending") and tab.count(css(".won")) == 1
+  tab.click("On to Tuesday")
+  expect tab.attribute("Tuesday", "aria-pressed") == "true" and tab.count(css(".charm")) == 0
+}
+
+test "two tabs take turns at the same braid" {
+  (first, second) = (open_tab("/"), open_tab("/"))
+  first.click("Carry the ladder")
+  second.click("Carry the whale")
+  wait(1s)
+  expect first.count(css(".charm")) == 2 and second.count(css(".charm")) == 2
+}
+
+test "starting over spares a morning that another tab has turned to meanwhile" {
+  (first, second) = (open_tab("/"), open_tab("/"))
+  carry(first, [:ladder])
+  first.click("Start over")
+  second.click("Tuesday")
+  carry(second, [:cat])
+  first.click("Comb it out")
+  wait(1s)
+  expect second.count(css(".charm")) == 1
+}
+
+test "a saved braid that couldn't have been played starts afresh" {
+  tab = open_tab("/")
+  tab.store(:local, "week", each("\{", `{"days":{"monday":{"carried":["ladder","goose"]}}}`))
+  tab.reload()
+  carry(tab, [:whale])
+  expect tab.count(css(".charm")) == 1
+}
