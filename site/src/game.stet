@@ -5,6 +5,7 @@ import ./rules/braid { Braid, Crossing }
 import ./rules/cast { Tale, Thing }
 import ./rules/mornings { Morning }
 import ./rules/outlook { outlook }
+import ./rules/plan { Hint, finish, next_step }
 import ./rules/week { Week }
 
 // This is as long as the cards take to change places, in tale_card.css.
@@ -17,6 +18,11 @@ pub live braid = @progress.braid()
 
 // The thing that has the pointer or the focus.
 var considered: Thing? = none
+
+// Grandmother keeps to her plan while it's followed, so that one hint never promises less than the
+// last.
+var her_plan: Braid? = none
+pub var hint: Hint? = none
 
 // The strand that was picked to read, and the crossing that's pointed out in it.
 var opened: Tale? = none
@@ -39,6 +45,7 @@ pub action cross(thing: Thing) {
   skip if running
 
   @considered = none
+  @hint = none
   var next = copy @braid
   if not next.cross(thing) { return }
   keep(next)
@@ -66,6 +73,19 @@ pub action comb_out() {
   }
 }
 
+pub fn ask_for_hint() {
+  look_afresh()
+  planned = if @her_plan is some(earlier) and next_step(earlier, @braid) is not none {
+    copy earlier
+  } else {
+    finish(@braid)
+  }
+
+  @hint =
+    next_step(planned, @braid).map(thing => Hint { thing, happy_endings: planned.happy_endings() })
+  @her_plan = planned
+}
+
 pub fn go_to(morning: Morning) {
   look_afresh()
   @saved.change(it => it.today = morning)
@@ -77,6 +97,7 @@ fn keep(next: Braid) { @saved.change(it => it.keep(next)) }
 fn look_afresh() {
   cross.stop()
   @considered = none
+  @hint = none
   @opened = none
   @bookmark = none
 }

@@ -3,14 +3,16 @@ import icons { Icon }
 import ../art/portrait { Portrait }
 import ../game
 import ../rules/braid { braid_length }
-import ../words/asides { aside, musing }
+import ../words/asides { advice, aside, musing }
 import ../words/narration { passages }
 import ./prose { Prose }
 
 pub view Grandmother() {
   <section class="grandmother">
     <Portrait/>
-    <p class="speech">{game.prospect.map(musing) else aside(game.braid)}</p>
+    <p class="speech">
+      {game.prospect.map(musing) else game.hint.map(advice) else aside(game.braid)}
+    </p>
     <div class="requests">
       <p class="count">
         "{game.braid.crossings.size} of {braid_length} crossings · {game.braid.twists().with_noun("twist", "twists")}"
@@ -26,6 +28,9 @@ view Buttons() {
 
   <div class="buttons">
     if not game.braid.is_done() {
+      <button class="small" on.click={game.ask_for_hint()}>
+        <Icon name={icons.lightbulb}/>"Hint"
+      </button>
       <button
         class="small"
         class.primary={game.reading is not none}

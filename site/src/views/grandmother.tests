@@ -1,4 +1,4 @@
-import test_tabs { css, open_tab }
+import test_tabs { css, open_tab, wait }
 import ../helpers { carry }
 
 with test_tabs
@@ -45,4 +45,29 @@ test "starting over asks first" {
   tab.click("Start over")
   tab.click("Comb it out")
   expect tab.count(css(".charm")) == 0
+}
+
+test "her hints keep their promise" {
+  set_time_limit(120s)
+  tab = open_tab("/")
+  tab.click("Friday")
+  for _ in 0..15 {
+    expect tab.count(css(".hinted")) == 0
+    tab.click("Hint")
+    expect tab.has_text(css(".speech"), "I can see 3 happy endings that way.")
+    tab.click(css(".hinted"))
+    wait(1s)
+  }
+
+  expect tab.attribute(css("#prize-friday"), "aria-label") == "a gold star"
+}
+
+test "a hint goes when the braid changes under it" {
+  tab = open_tab("/")
+  carry(tab, [:ladder])
+  tab.click("Read")
+  tab.click("Hint")
+  expect tab.count(css(".hinted")) == 1
+  tab.click(each("Undo", "Tuesday"))
+  expect tab.count(css(".hinted")) == 0
 }

@@ -73,6 +73,7 @@ h2 { padding: 9px 12px 2px; color: var(--deep); font-size: 1.25rem; }
 }
 
 .thing:enabled:hover { translate: 0 -2px; box-shadow: 0 4px 0 var(--ribbon); }
+.hinted { outline: 3px solid var(--berry); animation: beckon 700ms 2; }
 .thing:disabled { border-color: transparent; background: none; box-shadow: none; opacity: 1; cursor: default; }
 
 .thing :global(svg) { grid-row: span 2; width: 40px; height: 40px; }
@@ -105,6 +106,8 @@ h2 { padding: 9px 12px 2px; color: var(--deep); font-size: 1.25rem; }
 
 [data-crossing="left"] [data-place="left"],
 [data-crossing="right"] [data-place="right"] { animation: pass-under 600ms ease-in-out; }
+
+@keyframes beckon { 25% { rotate: -3deg; } 75% { rotate: 3deg; } }
 
 @keyframes pass-over {
   from { translate: calc(var(--from) * var(--step-x)) calc(var(--from) * var(--step-y)); }

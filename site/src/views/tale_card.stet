@@ -87,6 +87,7 @@ view Needs(strand: Strand) {
 view ThingButton(thing: Thing, can_cross: Bool, is_missed: Bool) {
   <button
     class="thing"
+    class.hinted={game.hint?.thing == thing}
     aria-label="Carry the {thing.noun}"
     aria-describedby="about-{thing.name}"
     disabled={not can_cross}

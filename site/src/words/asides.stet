@@ -1,6 +1,7 @@
 // What Grandmother says to the child between the tales.
 import ../rules/braid { Braid, braid_length }
 import ../rules/outlook { Outlook }
+import ../rules/plan { Hint }
 import ./plights { plight }
 
 // There's one for each crossing that's still to come, and the first few teach the game.
@@ -55,4 +56,13 @@ pub fn musing(outlook: Outlook) -> Text {
   }
 
   "The {outlook.thing.noun}, to {outlook.to.place}? {help}{harm}"
+}
+
+pub fn advice(hint: Hint) -> Text {
+  choice = "If it were me, I’d carry the {hint.thing.noun}."
+  if hint.happy_endings == 0 {
+    return "{choice} But I can’t see a happy ending from here, unless we undo a little."
+  }
+
+  "{choice} I can see {hint.happy_endings.with_noun("happy ending", "happy endings")} that way."
 }

@@ -1,0 +1,76 @@
+// How Grandmother would finish a braid. She keeps only the most promising braids after each
+// crossing, so her plan can always be played, but it may not be the best one.
+import ./braid { Braid, Side }
+import ./cast { Tale, Thing }
+import ./troubles { Trouble }
+
+const braids_kept = 60
+
+pub data Hint { thing: Thing, happy_endings: Int }
+
+// Returns the braid with all of its crossings made. She adds twists only for more happy endings.
+pub fn finish(braid: Braid) -> Braid {
+  neat = search(braid, may_twist: false)
+  if neat.happy_endings() == 3 { return neat }
+  twisted = search(braid, may_twist: true)
+  if twisted.happy_endings() > neat.happy_endings() { twisted } else { neat }
+}
+
+// What the plan carries next, or none if the braid has strayed from it.
+pub fn next_step(plan: Braid, braid: Braid) -> Thing? {
+  made = braid.crossings.size
+  next = try plan.crossings.get(made)
+  if plan.morning == braid.morning and plan.crossings[..made] == braid.crossings {
+    next.thing
+  } else {
+    none
+  }
+}
+
+fn search(braid: Braid, may_twist: Bool) -> Braid {
+  var kept: List<Braid> = [braid]
+  while not kept[0].is_done() {
+    var longer = kept.flat_map(shorter => extensions(shorter, may_twist))
+    longer.sort_by(cost)
+    var seen = Set<List<Standing>>()
+    longer.retain(other => seen.add(standings(other)))
+    longer.truncate(braids_kept)
+    kept = longer
+  }
+
+  kept[0]
+}
+
+fn extensions(braid: Braid, may_twist: Bool) -> List<Braid> {
+  var found = List<Braid>()
+  for side in Side.all {
+    if braid.would_twist(side) and not may_twist { continue }
+    outer = if side == :left { braid.left } else { braid.right }
+    for thing in outer.things {
+      var longer = copy braid
+      if longer.cross(thing) { found.push(longer) }
+    }
+  }
+
+  found
+}
+
+// Lower is better. Happy endings count only at the bell, or she would neglect one tale for another.
+fn cost(braid: Braid) -> (Int, Int, Int) {
+  endings = if braid.is_done() { braid.happy_endings() } else { 0 }
+  (-endings, Tale.all.sum(tale => braid.strand(tale).troubles.size), braid.twists())
+}
+
+// Two braids whose tales stand alike are as good as each other, however they got there.
+type Standing { tale: Tale, things: List<Thing>, troubles: List<Trouble> }
+
+fn standings(braid: Braid) -> List<Standing> {
+  [braid.left.tale, braid.middle.tale, braid.right.tale].map(tale => {
+    strand = braid.strand(tale)
+    Standing {
+      tale,
+      things: strand.things.sorted_by(thing => Int(thing)),
+      troubles: strand.troubles,
+    }
+  })
+}
