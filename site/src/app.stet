@@ -1,5 +1,7 @@
 import widgets/dialog
+import widgets/toasts
 import ./game
+import ./sharing
 import ./views/braid_picture { BraidPicture }
 import ./views/grandmother { Grandmother }
 import ./views/reader { Reader }
@@ -12,10 +14,14 @@ view Page() {
     <main class="kitchen">
       <div class="stool"><BraidPicture/></div>
       <div class="telling">
+        if sharing.is_link_broken {
+          <p class="alert warning">"That link’s braid has come undone, so here is your own."</p>
+        }
         <Grandmother/>
         if game.reading is some(tale) { <Reader tale={tale}/> } else { <TaleCards/> }
       </div>
     </main>
+    <toasts.ToastList/>
     <dialog.ConfirmDialog/>
   </div>
 }

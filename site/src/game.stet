@@ -7,6 +7,7 @@ import ./rules/mornings { Morning }
 import ./rules/outlook { outlook }
 import ./rules/plan { Hint, finish, next_step }
 import ./rules/week { Week }
+import ./sharing
 
 // This is as long as the cards take to change places, in tale_card.css.
 const crossing_time = 600ms
@@ -14,7 +15,7 @@ const crossing_time = 600ms
 live saved = storage.slot("week", Week(), on.outside_change: look_afresh())
 
 pub live progress = @saved.value
-pub live braid = @progress.braid()
+pub live braid = sharing.visitor else @progress.braid()
 
 // The thing that has the pointer or the focus.
 var considered: Thing? = none
@@ -88,10 +89,14 @@ pub fn ask_for_hint() {
 
 pub fn go_to(morning: Morning) {
   look_afresh()
+  sharing.leave_link()
   @saved.change(it => it.today = morning)
 }
 
-fn keep(next: Braid) { @saved.change(it => it.keep(next)) }
+fn keep(next: Braid) {
+  sharing.leave_link()
+  @saved.change(it => it.keep(next))
+}
 
 // Forgets whatever was being looked at, since it may not be in the braid that comes next.
 fn look_afresh() {

@@ -31,6 +31,7 @@ view LockOfHair(lock: Lock) {
   <g
     class="lock tale-{lock.tale.name}"
     class.dim={game.reading is some(tale) and tale != lock.tale}
+    role="presentation"
     on.click={game.read_along(lock.tale)}
   >
     <path d={lock.path} stroke="#3a281d" stroke-width="28"/>
@@ -85,6 +86,7 @@ view Charm(number: Int, crossing: Crossing) {
     class="charm tale-{crossing.over.name}"
     class.dim={game.reading is some(tale) and not crossing.touches(tale)}
     class.marked={game.bookmark == number}
+    role="presentation"
     on.click={game.read_crossing(number, crossing)}
     transform="translate({center_x + lane * 62} {weave.crossing_y(number)})"
   >

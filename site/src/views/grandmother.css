@@ -35,3 +35,8 @@
 .requests { display: grid; justify-items: end; gap: 8px; font-family: var(--font-sans); }
 .count { color: var(--faded); font-size: 0.85rem; font-weight: 600; }
 .buttons { display: flex; flex-wrap: wrap; gap: 6px; }
+.requests:focus { outline: none; }
+
+button { padding-inline: 10px; font-size: 0.85rem; }
+button:not(.primary) { border: 1px solid #d3b88f; background: var(--paper); color: var(--ink); }
+button:not(.primary):enabled:hover { border-color: var(--faded); background: white; }

@@ -3,52 +3,60 @@ import icons { Icon }
 import ../art/portrait { Portrait }
 import ../game
 import ../rules/braid { braid_length }
-import ../words/asides { advice, aside, musing }
+import ../sharing
+import ../words/asides { advice, aside, musing, welcome }
 import ../words/narration { passages }
 import ./prose { Prose }
 
+live speech: Text = if sharing.visitor is not none {
+  welcome
+} else {
+  game.prospect.map(musing) else game.hint.map(advice) else aside(game.braid)
+}
+
 pub view Grandmother() {
+  twists = game.braid.twists().with_noun("twist", "twists")
+
   <section class="grandmother">
     <Portrait/>
-    <p class="speech">
-      {game.prospect.map(musing) else game.hint.map(advice) else aside(game.braid)}
-    </p>
-    <div class="requests">
-      <p class="count">
-        "{game.braid.crossings.size} of {braid_length} crossings · {game.braid.twists().with_noun("twist", "twists")}"
-      </p>
-      <Buttons/>
+    <p class="speech" aria-live="polite">{@speech}</p>
+    <div class="requests" tabindex="-1">
+      <p class="count">"{game.braid.crossings.size} of {braid_length} crossings · {twists}"</p>
+      <div class="buttons">
+        if sharing.visitor is not none {
+          <button class="primary" on.click={game.go_to(game.braid.morning)}>
+            "Braid your own"
+          </button>
+        } else {
+          if not game.braid.is_done() { <HelpButtons/> }
+          <UnbraidButtons/>
+          if game.braid.is_done() { <BellButtons/> }
+        }
+      </div>
     </div>
     <Announcement/>
   </section>
 }
 
-view Buttons() {
+view HelpButtons() {
+  <button on.click={game.ask_for_hint()}><Icon name={icons.lightbulb}/>"Hint"</button>
+  <button class.primary={game.reading is not none} on.click={game.toggle_reading()}>
+    if game.reading is none { <Icon name={icons.book_open}/>"Read" } else { "Braid on" }
+  </button>
+}
+
+view UnbraidButtons() {
   live is_unbraided = game.braid.crossings.is_empty()
 
-  <div class="buttons">
-    if not game.braid.is_done() {
-      <button class="small" on.click={game.ask_for_hint()}>
-        <Icon name={icons.lightbulb}/>"Hint"
-      </button>
-      <button
-        class="small"
-        class.primary={game.reading is not none}
-        on.click={game.toggle_reading()}
-      >
-        if game.reading is none { <Icon name={icons.book_open}/>"Read" } else { "Braid on" }
-      </button>
-    }
-    <button class="small" disabled={@is_unbraided} on.click={game.undo()}>
-      <Icon name={icons.undo_2}/>"Undo"
-    </button>
-    <button class="small" disabled={@is_unbraided} on.click={game.comb_out()}>
-      <Icon name={icons.rotate_ccw}/>"Start over"
-    </button>
-    if game.braid.is_done() and game.braid.morning.next() is some(next) {
-      <button class="small primary" on.click={game.go_to(next)}>"On to {next.label}"</button>
-    }
-  </div>
+  <button disabled={@is_unbraided} on.click={game.undo()}><Icon name={icons.undo_2}/>"Undo"</button>
+  <button disabled={@is_unbraided} on.click={game.comb_out()}>"Start over"</button>
+}
+
+view BellButtons() {
+  <button on.click={sharing.copy_link(game.braid)}><Icon name={icons.link}/>"Copy link"</button>
+  if game.braid.morning.next() is some(next) {
+    <button class="primary" on.click={game.go_to(next)}>"On to {next.label}"</button>
+  }
 }
 
 // Tells a screen reader what the last crossing did to both of its tales.

@@ -23,6 +23,8 @@ const asides: [Str; braid_length] = [
   "Last one, my dear. Make it a good one.",
 ]
 
+pub const welcome = "Somebody has sent you their braid, my dear. There are three tales in it. Pick a strand, and we’ll read along it."
+
 pub fn aside(braid: Braid) -> Text {
   if braid.is_done() {
     return "There’s the bell! {verdict(braid.happy_endings(), braid.twists())}"

@@ -1,0 +1,32 @@
+import test_tabs { css, open_tab }
+import ./helpers { carry, neat_monday }
+
+with test_tabs
+
+test "a friend reads the same braid from its link, and keeps their own" {
+  tab = open_tab("/")
+  carry(tab, neat_monday)
+  tab.click("Copy link")
+  (_, some(query)) = (tab.copied() else "").cut('?') else panic("the link has no query")
+
+  friend = open_tab("/", browser: "friend")
+  carry(friend, [:whale])
+  friend.visit("/?{query}")
+  expect friend.texts(css(".passages li")) == tab.texts(css(".passages li"))
+  expect friend.count(css(".charm")) == 15
+  expect tab.is_visible("Undo") and not friend.is_visible("Undo")
+
+  friend.click("Braid your own")
+  expect friend.count(css(".charm")) == 1
+  expect friend.attribute(css("#prize-monday"), "aria-label") == "0 happy endings"
+  friend.click("Hint")
+  friend.back()
+  expect friend.has_text(css(".speech"), "Somebody has sent you")
+}
+
+test "a link that was cut short says so" {
+  tab = open_tab("/?braid=monday-ladder-wha")
+  expect tab.has_text(css(".alert"), "That link’s braid has come undone")
+  carry(tab, [:ladder])
+  expect tab.count(css(".charm")) == 1 and tab.count(css(".alert")) == 0
+}
