@@ -47,6 +47,7 @@ h1, h2, p { margin: 0; }
   display: grid;
   grid-template-columns: min((100vh - 76px) * 320 / 750, 24vw, 400px) minmax(0, 1fr);
   align-items: start;
+  outline: none;
   gap: 16px;
 }
 
@@ -60,6 +61,22 @@ h1, h2, p { margin: 0; }
 
 .mood-trouble { display: block; margin-top: 0.5em; font-style: italic; }
 .mood-relief { color: var(--deep); font-weight: 700; }
+
+/* In a narrower window, the picture is cropped to the braid and its charms. */
+@media (width < 1150px) {
+  .kitchen { grid-template-columns: 15vw minmax(0, 1fr); gap: 12px; }
+  .stool > svg { aspect-ratio: 166 / 750; }
+  .telling { display: contents; }
+  .telling > * { grid-column: 2; }
+  .telling > :is(.grandmother, .alert) { grid-column: 1 / -1; order: -1; }
+}
+
+@media (width < 720px) {
+  .page { padding: 8px 10px 16px; }
+  .masthead h1 { font-size: 1.5rem; }
+  .kitchen { grid-template-columns: 20vw minmax(0, 1fr); gap: 10px; }
+  .telling > .tales { grid-column: 1 / -1; order: -1; }
+}
 
 @media (prefers-reduced-motion: reduce) {
   * { animation: none !important; transition: none !important; }

@@ -11,7 +11,7 @@ import ./views/week_bar { WeekBar }
 view Page() {
   <div class="page light">
     <header class="masthead"><h1>"Three Tales, " <em>"One Braid"</em></h1><WeekBar/></header>
-    <main class="kitchen">
+    <main class="kitchen" tabindex="-1">
       <div class="stool"><BraidPicture/></div>
       <div class="telling">
         if sharing.is_link_broken {

@@ -28,6 +28,7 @@ test "a crossing swaps two tales, and moves one thing between them" {
   expect tab.texts(css(".need strong")) == ["warm", "tall", "sweet"]
   expect tab.attribute(css(".tale-farm .scene"), "data-trouble") == "hayloft"
   expect tab.has_text(css(".tale-moon .latest"), "Down came the Moon")
+  expect tab.texts(css(".news b")) == ["The Stranded Moon", "The Farmer’s Turnip"]
   expect tab.texts(css(".place small")) == ["would twist", "gets what you carry"]
   expect tab.count(css(".thing .missed")) == 0
 }
@@ -45,4 +46,21 @@ test "each thing's button has its own picture" {
   for thing in Thing.all {
     expect tab.count(css("[aria-label='Carry the {thing.noun}'] [data-thing={thing.name}]")) == 1
   }
+}
+
+test "the page fits the window, and holds still under the pointer" {
+  set_time_limit(120s)
+  tab = open_tab("/")
+  tab.resize(each(360, 800, 1180), 800)
+  expect not tab.overflows_horizontally(css(".page"))
+  before = tab.bounding_box(css(".speech")).height
+  tab.hover("Carry the goose")
+  expect tab.bounding_box(css(".speech")).height == before
+  tab.click("Read")
+  expect not tab.overflows_horizontally(css(".page"))
+}
+
+test "random clicking breaks nothing" {
+  set_time_limit(120s)
+  open_tab("/").run_random_steps(80)
 }

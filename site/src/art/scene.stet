@@ -7,7 +7,13 @@ import ./sea_scene { SeaScene }
 
 // With no trouble, it shows the happy ending.
 pub view Scene(tale: Tale, trouble: Trouble?) {
-  <svg class="scene inked" viewBox="0 0 300 120" aria-hidden="true" data-trouble={trouble?.name}>
+  <svg
+    class="scene inked"
+    viewBox="0 0 300 120"
+    preserveAspectRatio="xMidYMid slice"
+    aria-hidden="true"
+    data-trouble={trouble?.name}
+  >
     match tale {
       :farm => <FarmScene trouble={trouble}/>
       :moon => <MoonScene trouble={trouble}/>

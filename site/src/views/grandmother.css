@@ -7,12 +7,10 @@
 
 .grandmother :global(.portrait) { width: 88px; height: 88px; border-radius: 50%; box-shadow: var(--lift); }
 
-/* This has room for her longest speech, so that the cards don't move as the pointer passes over. */
 .speech {
   position: relative;
   display: grid;
   align-items: center;
-  min-height: calc(3lh + 16px);
   padding: 8px 16px;
   border-radius: 14px;
   background: var(--paper);
@@ -20,6 +18,10 @@
   font-size: 1.12rem;
   line-height: 1.3;
 }
+
+/* Her longest speech is always there unseen, so the cards don't move as the pointer passes over. */
+.speech::after { content: attr(data-longest); visibility: hidden; }
+.speech::after, .speech span { grid-area: 1 / 1; }
 
 .speech::before {
   content: "";
@@ -40,3 +42,15 @@
 button { padding-inline: 10px; font-size: 0.85rem; }
 button:not(.primary) { border: 1px solid #d3b88f; background: var(--paper); color: var(--ink); }
 button:not(.primary):enabled:hover { border-color: var(--faded); background: white; }
+
+@media (width < 1150px) {
+  .grandmother { grid-template-columns: auto minmax(0, 1fr); }
+  .requests { grid-column: 1 / -1; display: flex; flex-wrap: wrap; justify-content: space-between; align-items: center; }
+}
+
+@media (width < 720px) {
+  .grandmother { column-gap: 12px; }
+  .grandmother :global(.portrait) { width: 68px; height: 68px; }
+  .speech { padding-inline: 12px; font-size: 0.97rem; }
+  .buttons, button { flex-grow: 1; }
+}

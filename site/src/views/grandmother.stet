@@ -4,9 +4,7 @@ import ../art/portrait { Portrait }
 import ../game
 import ../rules/braid { braid_length }
 import ../sharing
-import ../words/asides { advice, aside, musing, welcome }
-import ../words/narration { passages }
-import ./prose { Prose }
+import ../words/asides { advice, aside, longest_aside, musing, welcome }
 
 live speech: Text = if sharing.visitor is not none {
   welcome
@@ -19,7 +17,7 @@ pub view Grandmother() {
 
   <section class="grandmother">
     <Portrait/>
-    <p class="speech" aria-live="polite">{@speech}</p>
+    <p class="speech" aria-live="polite" data-longest={longest_aside}><span>{@speech}</span></p>
     <div class="requests" tabindex="-1">
       <p class="count">"{game.braid.crossings.size} of {braid_length} crossings · {twists}"</p>
       <div class="buttons">
@@ -34,7 +32,6 @@ pub view Grandmother() {
         }
       </div>
     </div>
-    <Announcement/>
   </section>
 }
 
@@ -57,15 +54,4 @@ view BellButtons() {
   if game.braid.morning.next() is some(next) {
     <button class="primary" on.click={game.go_to(next)}>"On to {next.label}"</button>
   }
-}
-
-// Tells a screen reader what the last crossing did to both of its tales.
-view Announcement() {
-  <div class="sr-only" role="status">
-    if game.braid.crossings.last() is some(crossing) {
-      for tale in [crossing.under, crossing.over] {
-        if passages(game.braid.strand(tale)).last() is some(passage) { <Prose passage={passage}/> }
-      }
-    }
-  </div>
 }

@@ -59,3 +59,11 @@ li {
   font: 600 11px/20px var(--font-sans);
   text-align: center;
 }
+
+@media (width < 720px) {
+  .label b { font-size: 0.88rem; }
+  .label small { font-size: 0.7rem; }
+  .passages { background-position-x: 23px; }
+  li { grid-template-columns: 40px minmax(0, 1fr); column-gap: 14px; padding: 8px; font-size: 1rem; }
+  .plates { grid-column: 2; }
+}

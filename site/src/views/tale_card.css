@@ -85,7 +85,7 @@ h2 { padding: 9px 12px 2px; color: var(--deep); font-size: 1.25rem; }
 .missed {
   position: absolute;
   top: -5px;
-  right: -3px;
+  left: -3px;
   width: 17px;
   border-radius: 50%;
   background: var(--berry);
@@ -117,4 +117,32 @@ h2 { padding: 9px 12px 2px; color: var(--deep); font-size: 1.25rem; }
 @keyframes pass-under {
   from { translate: calc(var(--from) * var(--step-x) * -1) calc(var(--from) * var(--step-y) * -1); }
   50% { scale: 0.92; filter: brightness(0.85); }
+}
+
+@media (width >= 720px) {
+  .news { position: absolute; top: 0; width: 1px; height: 1px; overflow: hidden; clip-path: inset(50%); }
+}
+
+/* A phone keeps all three tales in view, and tells their passages underneath. */
+@media (width < 720px) {
+  .tales { --gap: 6px; }
+  .tale { border-radius: 10px; background: var(--wash); }
+  .tale[data-place="middle"] { box-shadow: 0 0 0 2px var(--ribbon); }
+  .place { flex-direction: column; justify-content: center; height: 38px; padding: 0; }
+  .place small { font-size: 0.7rem; }
+  h2 { height: calc(2lh + 6px); padding: 6px 6px 0; font-size: 1rem; line-height: 1.05; }
+  .needs { padding: 2px 6px 0; font-size: 0.8rem; line-height: 1.2; }
+  .plight { min-height: 3lh; }
+  .need strong { display: block; margin-top: 2px; padding-inline: 0; font-size: 1rem; text-align: center; }
+  .later { min-height: 2lh; font-size: 0.7rem; line-height: 1.25; }
+  .things { grid-template-columns: minmax(0, 1fr); gap: 5px; padding: 4px 3px 6px; }
+  .thing { grid-template-columns: 26px minmax(0, 1fr); column-gap: 0; padding-inline: 2px 0; }
+  .thing :global(svg) { width: 26px; height: 32px; }
+  .noun { font-size: 0.8rem; }
+  .qualities { font-size: 0.65rem; }
+  .quality { padding-inline: 1.5px; }
+  .latest { display: none; }
+  .news { display: grid; gap: 8px; font-size: 0.95rem; }
+  .news div { padding: 8px 12px; border-left: 5px solid var(--ribbon); border-radius: 10px; background: var(--paper); }
+  .legend { order: 1; }
 }

@@ -4,7 +4,7 @@ import ../art/scene { Scene }
 import ../art/things { ThingIcon }
 import ../game
 import ../rules/braid { Side }
-import ../rules/cast { Quality, Thing }
+import ../rules/cast { Quality, Tale, Thing }
 import ../rules/strand { Strand }
 import ../words/narration { passages }
 import ../words/plights { plight }
@@ -22,6 +22,23 @@ pub view TaleCards() {
     "A coloured word is one that the tale of that colour needs now. "
     <span class="missed">"!"</span> " marks something that will be missed if it leaves."
   </p>
+  <News/>
+}
+
+// What the last crossing did to its two tales. This is for screen readers, and for phones, whose
+// cards are too narrow to hold their own passages.
+view News() {
+  tales: List<Tale> = match game.braid.crossings.last() {
+    some(crossing) => [crossing.under, crossing.over]
+    none => [game.braid.left.tale, game.braid.middle.tale, game.braid.right.tale]
+  }
+
+  <div class="news" role="status">
+    for tale in tales {
+      passage = passages(game.braid.strand(tale)).last() else continue
+      <div class="tale-{tale.name}"><b>{tale.title}</b><Prose passage={passage}/></div>
+    }
+  </div>
 }
 
 // `side` is none for the middle strand.
@@ -55,9 +72,9 @@ view TaleCard(strand: Strand, side: Side?) {
 view Place(side: Side?) {
   <p class="place">
     match side {
-      some(:left) => <span>"Left strand" <Icon name={icons.redo}/></span>
-      some(:right) => <span><Icon name={icons.undo}/> "Right strand"</span>
-      none => <span>"Middle strand"</span>
+      some(:left) => <span>"Left" <Icon name={icons.redo}/></span>
+      some(:right) => <span><Icon name={icons.undo}/> "Right"</span>
+      none => <span>"Middle"</span>
     }
     if side is some(outer) {
       if game.braid.would_twist(outer) { <small>"would twist"</small> }

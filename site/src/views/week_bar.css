@@ -19,3 +19,8 @@ button[aria-pressed="true"] { background: var(--paper); box-shadow: var(--lift);
 .unwon { opacity: 0.55; }
 .won { color: var(--berry); fill: currentColor; }
 .star { width: 18px; height: 18px; color: #96560a; fill: #ffc93c; }
+
+@media (width < 720px) {
+  nav { width: 100%; }
+  button { flex: 1; flex-direction: column; padding-inline: 0; }
+}

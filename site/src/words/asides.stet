@@ -23,6 +23,8 @@ const asides: [Str; braid_length] = [
   "Last one, my dear. Make it a good one.",
 ]
 
+pub const longest_aside: Text = asides.max_by(words => words.size) else ""
+
 pub const welcome = "Somebody has sent you their braid, my dear. There are three tales in it. Pick a strand, and we’ll read along it."
 
 pub fn aside(braid: Braid) -> Text {
