@@ -11,10 +11,9 @@ pub view SeaScene(trouble: Trouble?) {
   <path d="M0 74h300v46H0z" fill="#8fd6cf" stroke="none"/>
   if trouble == :serpent { <Serpent/> }
   if trouble is none { <Island/> }
-  <g transform={boat_place(trouble)}><Boat is_happy={trouble is none}/></g>
+  <g transform={boat_place(trouble)}><Boat trouble={trouble}/></g>
   match trouble {
     some(:sandbank) => <path d="M-2 104q110-22 304-8v26H-2z" fill="#efd08c"/>
-    some(:calm) => <path d="M-2 98h304v24H-2zM70 106h80M90 112h40" fill="#3aa7a6"/>
     else => <path d={surf(if trouble == :storm { 22 } else { 8 })} fill="#3aa7a6"/>
   }
   <Happening trouble={trouble}/>
@@ -31,14 +30,29 @@ fn boat_place(trouble: Trouble?) -> Str {
   }
 }
 
-view Boat(is_happy: Bool) {
-  <path d="M0-16v-70" stroke-width="2.4"/>
-  <path d="M0-86l-16 5 16 5z" fill="#d9483f"/>
-  <path d="M3-78q34 14 38 42H3z" fill="#fffaf0"/>
-  <path d="M-37-16q0-18 11-18t11 18z" fill="#f5bd36"/>
-  <circle cx="-26" cy="-41" r="10.5" fill="#c68b5e"/>
-  <path d="M-38-48l2-9q10-5 20 0l6 9z" fill="#2d4f7c"/>
-  <g transform="translate(-26 -40.5)"><Face is_happy={is_happy}/></g>
+view Captain(is_happy: Bool) {
+  <path d="M-11 0q0-18 11-18t11 18z" fill="#f5bd36"/>
+  <circle cy="-25" r="10.5" fill="#c68b5e"/>
+  <path d="M-12-32l2-9q10-5 20 0l6 9z" fill="#2d4f7c"/>
+  <g transform="translate(0 -24.5)"><Face is_happy={is_happy}/></g>
+}
+
+view Boat(trouble: Trouble?) {
+  <g transform="rotate({if trouble == :mast { 74 } else { 0 }} 0 -16)">
+    <path d="M0-16v-70" stroke-width="2.4"/>
+    <path d="M0-86l-16 5 16 5z" fill="#d9483f"/>
+    <path d="M3-78q34 14 38 42H3z" fill="#fffaf0"/>
+  </g>
+  if trouble == :tangle {
+    <g transform="translate(-28 -64) rotate(180)"><Captain is_happy={false}/></g>
+    <path
+      d="M0-76q-46-2-30 10 16-4 2-10-20 10 10 16l-20 4 18 4"
+      stroke="#96623a"
+      stroke-width="2.4"
+    />
+  } else {
+    <g transform="translate(-26 -16)"><Captain is_happy={trouble is none}/></g>
+  }
   <path d="M12-31h20v16H12zM22-31v16M12-24h20" fill="#e886a8"/>
   <path d="M-52-19q52 6 108-2Q46 8 24 8h-52q-18 0-24-27z" fill="#b5472f"/>
   <path d="M-46-11q46 6 95-2" stroke="#fff4df" stroke-width="2"/>
@@ -78,11 +92,6 @@ view Happening(trouble: Trouble?) {
       stroke="#4a9be0"
       stroke-width="2.6"
       stroke-dasharray="7 5"
-    />
-    some(:circles) => <path
-      d="M176 86c70 2 70 26-60 27S-6 88 52 86m-8-5l8 5-8 6"
-      stroke="white"
-      stroke-width="2.4"
     />
     else => {}
   }

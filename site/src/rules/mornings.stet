@@ -26,25 +26,25 @@ pub fn Morning.plot(self) -> List<Trouble> {
       [:brambles, :paperwork, :sulk, :drought],
       [:chill, :crack, :boulders, :hunger],
       [:gust, :seaweed, :serpent, :sandbank],
-      [:frost, :darkness, :calm],
+      [:frost, :darkness, :mast],
     ]
     :wednesday => [
       [:sulk, :paperwork, :drought, :gloom, :crows],
       [:snoring, :crack, :hunger, :pine, :chill],
       [:seaweed, :storm, :gust, :leak, :sandbank],
-      [:hayloft, :thistles, :circles],
+      [:hayloft, :thistles, :tangle],
     ]
     :thursday => [
       [:paperwork, :drought, :sulk, :crows, :gloom],
       [:crack, :chill, :snoring, :pine, :hunger],
       [:sandbank, :storm, :gust, :seaweed, :serpent],
-      [:frost, :darkness, :thistles, :calm, :circles],
+      [:frost, :darkness, :thistles, :mast, :tangle],
     ]
     :friday => [
       [:gloom, :crows, :paperwork, :sulk, :brambles, :drought],
       [:boulders, :crack, :chill, :snoring, :hunger, :pine],
       [:storm, :gust, :leak, :seaweed, :sandbank, :serpent],
-      [:hayloft, :frost, :darkness, :thistles, :calm, :circles],
+      [:hayloft, :frost, :darkness, :thistles, :mast, :tangle],
     ]
   }
 

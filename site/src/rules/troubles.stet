@@ -25,8 +25,8 @@ pub table Trouble | tale: Tale | need: Quality | cause: Thing? {
   seaweed         | :sea       | :sharp        | none
   sandbank        | :sea       | :wet          | none
   leak            | :sea       | :sticky       | none
-  calm            | :sea       | :strong       | Thing.whale
-  circles         | :sea       | :clever       | Thing.octopus
+  mast            | :sea       | :strong       | Thing.whale
+  tangle          | :sea       | :clever       | Thing.octopus
 }
 
 // A snag happens where its cause lives, and bringing that thing back is always a way to mend it.

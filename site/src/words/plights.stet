@@ -1,5 +1,6 @@
 // How Grandmother tells of each trouble. A morning may have them in any order, so none of them
-// leans on another, and none names a thing that might be elsewhere.
+// leans on another, and none names a thing that might be elsewhere. A snag can interrupt any
+// trouble, so it has to make sense wherever its hero is stuck, and must leave them there.
 import ../rules/troubles { Trouble }
 
 // A trouble in a few words, such as "the turnip" and "dry as a biscuit".
@@ -33,8 +34,8 @@ table plight_words(trouble: Trouble) -> (Str, Str) {
   :seaweed   => ("the boat", "tied up in seaweed")
   :sandbank  => ("the boat", "high and dry")
   :leak      => ("the boat", "leaking")
-  :calm      => ("the boat", "going nowhere")
-  :circles   => ("the captain", "sailing in circles")
+  :mast      => ("the mast", "flat on its back")
+  :tangle    => ("the captain", "upside down")
 }
 
 pub table onset(trouble: Trouble) -> Str {
@@ -53,13 +54,13 @@ pub table onset(trouble: Trouble) -> Str {
   :crack     => "The Moon tripped on a molehill and heard a small, dreadful tink. She had cracked right across, like somebody’s best plate."
   :hunger    => "Nobody had thought to give the Moon any pudding, and pudding is all she eats. She waned and waned until she was thin as an eyelash."
   :darkness  => "Now here is a secret: the Moon is afraid of the dark. Without the little star for a night-light, she shut her eyes and would not budge."
-  :thistles  => "But the Moon had been just about to sit down on the rain cloud. She sat down on the thistles instead, and did not dare to move."
+  :thistles  => "But the rain cloud had been the Moon’s cushion. A clump of thistles blew straight into its place, and she did not dare to move."
   :gust      => "A gust snatched the map from Captain Pia’s hands and whirled it up, and up, far higher than anything could climb."
   :storm     => "A storm blew up, and the parcel began to bump from one end of the deck to the other. It said FRAGILE on all six sides."
   :serpent   => "Up rose a sea serpent, right in the way. He had tasted nothing but salt for three hundred years, and it had made him very sour."
   :seaweed   => "Long green fingers of seaweed took hold of the boat and tied it up in double knots, the kind that nobody can undo."
   :sandbank  => "The tide went out and forgot to come back. There sat the boat on a sandbank, without a puddle’s worth of water to float in."
   :leak      => "Captain Pia noticed that her socks were wet. Then her knees. A plank had sprung loose, and the sea was letting itself in."
-  :calm      => "Just then the wind dropped. The whale had always given a push when that happened, and now the boat sat as still as a spoon in porridge."
-  :circles   => "But it was the octopus who had always known left from right. Captain Pia sailed past the same wave eleven times."
+  :mast      => "The whale waved as she went, and that was a mistake. Her tail caught the mast, and down it came, far too heavy for one captain to lift."
+  :tangle    => "But only the octopus knew which rope was which. Captain Pia pulled the wrong one, and hung by her boots in a knot as hard as long division."
 }

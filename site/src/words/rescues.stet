@@ -39,8 +39,8 @@ pub table rescue(trouble: Trouble, helper: Thing) -> Str? {
   :hunger    | :honeypot   => "The Moon had one spoonful from the honeypot and was a quarter. She had another and was a half. “One more,” she said, and was full."
   :darkness  | :star       => "“You can look now,” said the little star, and shone into every shadow until the Moon could see that there was nothing in them."
   :darkness  | :lighthouse => "The lighthouse swept its beam under every bush, twice. No monsters. The Moon said that she had never really thought there were."
-  :thistles  | :cloud      => "The rain cloud slid underneath the Moon like a cushion and floated her off the thistles. Neither of them ever spoke of it again."
-  :thistles  | :sheep      => "The sheep wriggled underneath the Moon and carried her off on a foot of fleece. Then she went back and ate the thistles."
+  :thistles  | :cloud      => "The rain cloud squeezed in under the Moon and eased out the thistles, prickle by prickle. Neither of them ever spoke of it again."
+  :thistles  | :sheep      => "The sheep tossed the Moon a great wad of fleece to sit on. The thistles got lost in it, and were never felt again."
   :gust      | :goose      => "The goose flew up after the map and gave the gust a good bite. She brought it back with only one small island eaten."
   :gust      | :owl        => "The owl went up without a sound and caught the map. On the way down, he pencilled in a shortcut."
   :storm     | :sheep      => "Captain Pia pushed the parcel into the wool of the sheep, right up to her elbow, and there it slept until the storm was over."
@@ -51,9 +51,9 @@ pub table rescue(trouble: Trouble, helper: Thing) -> Str? {
   :sandbank  | :cloud      => "The rain cloud wrung itself out like a dishcloth. It made a puddle, then a pond, then a river, and away slid the boat."
   :leak      | :honeypot   => "Captain Pia spread the plank from the honeypot, right to the edges, and stamped it down. It has never come up since."
   :leak      | :octopus    => "The octopus stuck four arms to the plank and four to the boat, and held them together while Captain Pia hammered."
-  :calm      | :whale      => "The whale put her nose to the stern and pushed, until they came to a part of the sea where the wind was still on."
-  :calm      | :ladder     => "Captain Pia punted along with the ladder, which never so much as creaked, until they caught up with the wind."
-  :circles   | :octopus    => "The octopus sighed, and inked an L on one of Captain Pia’s boots and an R on the other. She sailed straight ever after."
-  :circles   | :owl        => "The owl watched for a while, then asked whether the anchor was meant to be down. After that they went much straighter."
+  :mast      | :whale      => "The whale, who was very sorry, picked up the mast like a toothpick and tapped it into its hole with her chin."
+  :mast      | :ladder     => "The ladder got its shoulders under the mast and walked it upright, rung by rung, without so much as a creak."
+  :tangle    | :octopus    => "The octopus sighed, and undid the knot from eight ends at once. When Captain Pia was the right way up, he labelled all the ropes."
+  :tangle    | :owl        => "The owl turned his head upside down to study the problem, and suggested that Captain Pia take off her boots. Down she came."
   _          | _           => none
 }
