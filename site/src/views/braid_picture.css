@@ -8,6 +8,7 @@
 .lock, .charm { cursor: pointer; }
 .lock .ribbon { transition: stroke 300ms; }
 .lock.dim .ribbon { stroke: color-mix(in srgb, var(--ribbon) 40%, #6b4128); }
+.dim .silk { fill: color-mix(in srgb, var(--ribbon) 40%, #6b4128); }
 .charm.dim { opacity: 0.35; }
 .marked circle { stroke: var(--ink); }
 .marked > :not(path) { scale: 1.35; }

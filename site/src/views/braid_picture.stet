@@ -5,6 +5,7 @@ import ../art/things { ThingArt }
 import ../art/weave { Lock, center_x }
 import ../game
 import ../rules/braid { Braid, Crossing, Side, braid_length }
+import ../rules/cast
 
 pub view BraidPicture() {
   braid = game.braid
@@ -27,10 +28,12 @@ pub view BraidPicture() {
   </svg>
 }
 
+fn is_dim(tale: cast.Tale) -> Bool { game.reading is some(other) and other != tale }
+
 view LockOfHair(lock: Lock) {
   <g
     class="lock tale-{lock.tale.name}"
-    class.dim={game.reading is some(tale) and tale != lock.tale}
+    class.dim={is_dim(lock.tale)}
     role="presentation"
     on.click={game.read_along(lock.tale)}
   >
@@ -45,7 +48,8 @@ view LockOfHair(lock: Lock) {
 view LooseEnds(braid: Braid) {
   for i, tale in [braid.left.tale, braid.middle.tale, braid.right.tale] key i {
     <g
-      class="inked tale-{tale.name}"
+      class="inked loose-end tale-{tale.name}"
+      class.dim={is_dim(tale)}
       transform="translate({weave.loose_x(i - 1)} {weave.tip_y - 1})"
     >
       <path d="M-13.3 0q0 20 5 34l4-10q2 12 6 20l4-20 4 8q3-16 3.3-32" fill="#6b4128"/>

@@ -18,6 +18,7 @@ test "a strand can be read so far, and the braiding taken up again" {
 
   // Only the Moon's strand, and the charms of its crossings, stay bright.
   expect tab.count(css(".lock.dim")) == 4 and tab.count(css(".lock.dim.tale-moon")) == 0
+  expect tab.count(css(".loose-end.dim")) == 2
   expect tab.attribute(css(".charm.dim [data-thing]"), "data-thing") == "lighthouse"
 
   tab.click("Braid on")
