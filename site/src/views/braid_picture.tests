@@ -22,3 +22,21 @@ test "the clock reaches eight as the bow is tied" {
   expect tab.attribute(css(".minute-hand"), "transform") == "rotate(0)"
   expect tab.count(css(".bow")) == 1 and tab.count(css(".charm")) == 15
 }
+
+test "the colours in the picture follow the strands" {
+  tab = open_tab("/")
+  carry(tab, [:ladder])
+  expect tab.count(css(".charm.tale-farm")) == 1
+  expect tab.attribute(css(".loose-end.tale-moon"), "transform") == "translate(104 691)"
+  expect tab.attribute(css(".loose-end.tale-sea"), "transform") == "translate(216 691)"
+}
+
+test "a click on a strand reads it, and pointing at a passage marks its charm" {
+  tab = open_tab("/")
+  carry(tab, [:ladder, :owl])
+  tab.click(css(".lock.tale-sea"))
+  expect tab.has_text(css("#passage-0"), "Captain Pia set sail")
+  tab.click(css(".label.tale-moon"))
+  tab.hover(css("#passage-2"))
+  expect tab.attribute(css(".charm.marked [data-thing]"), "data-thing") == "owl"
+}

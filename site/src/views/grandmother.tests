@@ -71,3 +71,10 @@ test "a hint goes when the braid changes under it" {
   tab.click(each("Undo", "Tuesday"))
   expect tab.count(css(".hinted")) == 0
 }
+
+test "she owns up when it's too late for a happy ending" {
+  tab = open_tab("/")
+  carry(tab, [:goose; 14])
+  tab.click("Hint")
+  expect tab.has_text(css(".speech"), "I can’t see a happy ending from here")
+}
