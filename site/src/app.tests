@@ -21,10 +21,10 @@ test "a crossing swaps two tales, and moves one thing between them" {
   carry(tab, [:ladder])
   expect tab.texts(css(".tale h2"))
     == ["The Stranded Moon", "The Farmer’s Turnip", "The Captain’s Parcel"]
-  expect tab.texts(css(".tale-farm .noun")) == ["goose", "sheep", "honeypot"]
+  expect tab.texts(css(".tale-farm .noun")) == ["Goose", "Sheep", "Honeypot"]
   expect tab.texts(css(".tale-moon .noun"))
-    == ["little star", "owl", "rain cloud", "fiddling cat", "ladder"]
-  expect tab.texts(css(".tale-farm .plight")) == ["the farmer is stuck in the hayloft."]
+    == ["Little star", "Owl", "Rain cloud", "Fiddling cat", "Ladder"]
+  expect tab.texts(css(".tale-farm .plight")) == ["The farmer is stuck in the hayloft."]
   expect tab.texts(css(".need strong")) == ["warm", "tall", "sweet"]
   expect tab.attribute(css(".tale-farm .scene"), "data-trouble") == "hayloft"
   expect tab.has_text(css(".tale-moon .latest"), "Down came the Moon")
@@ -38,7 +38,7 @@ test "a click is ignored while the cards are sliding" {
   tab.click("Carry the ladder")
   tab.click("Carry the whale")
   wait(1s)
-  expect tab.texts(css(".tale-sea .noun")).has("whale")
+  expect tab.texts(css(".tale-sea .noun")).has("Whale")
 }
 
 test "each thing's button has its own picture" {

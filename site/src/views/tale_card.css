@@ -34,7 +34,6 @@
 h2 { padding: 9px 12px 2px; color: var(--deep); font-size: 1.25rem; }
 
 .needs { padding: 0 12px 8px; }
-.plight::first-letter, .noun::first-letter { text-transform: uppercase; }
 .need { margin-block: 2px; font-weight: 700; }
 .need strong { padding: 1px 10px 2px; border-radius: 1em; background: var(--deep); color: white; }
 .need :global(svg) { margin-right: 5px; fill: currentColor; }

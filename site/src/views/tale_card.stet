@@ -87,7 +87,7 @@ view Place(side: Side?) {
 view Needs(strand: Strand) {
   <div class="needs">
     if strand.troubles.first() is some(trouble) {
-      <p class="plight">"{plight(trouble).who} is {plight(trouble).state}."</p>
+      <p class="plight">"{capitalized(plight(trouble).who)} is {plight(trouble).state}."</p>
       <p class="need">"Needs something " <strong>{trouble.need.name}</strong></p>
       later = strand.troubles[1..].map(next => next.need.name).join(", ")
       <p class="later">
@@ -115,7 +115,7 @@ view ThingButton(thing: Thing, can_cross: Bool, is_missed: Bool) {
     on.blur={game.consider(none)}
   >
     <ThingIcon thing={thing}/>
-    <span class="noun">{thing.noun}</span>
+    <span class="noun">{capitalized(thing.noun)}</span>
     <span id="about-{thing.name}" class="qualities">
       <QualityTag quality={thing.first}/> " " <QualityTag quality={thing.second}/>
       if is_missed {
@@ -135,3 +135,5 @@ view QualityTag(quality: Quality) {
     <span class="quality">{quality.name}</span>
   }
 }
+
+fn capitalized(words: Str) -> Text { "{words[..1].upper_ascii()}{words[1..]}" }
