@@ -1,7 +1,7 @@
 // The braid, which is all that there is to know about one morning's game.
 import ./cast { Quality, Tale, Thing }
 import ./mornings { Morning }
-import ./story { Line }
+import ./story { Line, goes_on }
 import ./strand { Strand }
 
 pub const braid_length = 15
@@ -114,14 +114,20 @@ pub fn Braid.cross(edit self, thing: Thing) -> Bool {
     }
   }
 
-  // Both tales mention it.
+  // Both tales keep what has been told, in its order, and mention the thing before they go on.
+  spec departure = Line { crossing, event: :departs(thing, under) }
+  spec arrival = Line { crossing, event: :arrives(thing, over) }
   claim if result {
-    @strand(over).lines.has(Line { crossing, event: :departs(thing, under) })
+    goes_on((old self).strand(over).lines + [departure], @strand(over).lines, crossing)
   }
 
   claim if result {
-    @strand(under).lines.has(Line { crossing, event: :arrives(thing, over) })
+    goes_on((old self).strand(under).lines + [arrival], @strand(under).lines, crossing)
   }
+
+  // The third strand stays just as it was, and so does the morning.
+  claim if was_left { identical(@right, old @right) } else { identical(@left, old @left) }
+  claim @morning == old @morning
 
   if @is_done() or @middle.things.has(thing) { return false }
   side: Side = if @left.things.has(thing) { :left } else { :right }

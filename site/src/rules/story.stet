@@ -53,3 +53,13 @@ pub spec fn is_coherent(tale: Tale, lines: [Line]) -> Bool {
   earlier = lines[..lines.size - 1]
   is_coherent(tale, earlier) and can_follow(tale, earlier, line.event)
 }
+
+pub spec fn is_journey(line: Line) -> Bool { line.event is :arrives(_, _) | :departs(_, _) }
+
+// Whether `after` is all of `before`, in order, and then only what befalls those who stay in the
+// tale at this crossing.
+pub spec fn goes_on(before: [Line], after: [Line], crossing: Int) -> Bool {
+  before.is_prefix_of(after) and every i in before.size..after.size {
+    after[i].crossing == crossing and not is_journey(after[i])
+  }
+}

@@ -1,6 +1,6 @@
 // One tale as it stands: who is in it, what's wrong, and all that Grandmother has told of it.
 import ./cast { Tale, Thing }
-import ./story { Event, Line, is_coherent, is_open, is_present, was_mended }
+import ./story { Event, Line, goes_on, is_coherent, is_open, is_present, was_mended }
 import ./troubles { Trouble }
 
 pub type Strand {
@@ -74,8 +74,8 @@ pub fn Strand.give(edit self, thing: Thing, to: Tale, crossing: Int) {
     @things.has(other) == (other != thing and (old @things).has(other))
   }
 
-  claim @lines.has(Line { crossing, event: :departs(thing, to) })
-  claim every line in old @lines { @lines.has(line) }
+  claim goes_on(old @lines + [Line { crossing, event: :departs(thing, to) }], @lines, crossing)
+  claim @chapters == old @chapters
 
   @things.retain(other => other != thing)
   @lines.push(Line { crossing, event: :departs(thing, to) })
@@ -91,8 +91,8 @@ pub fn Strand.receive(edit self, thing: Thing, from: Tale, crossing: Int) {
   proved require not @things.has(thing)
   claim @tale == old @tale and @is_told_out()
   claim @things == old @things + [thing]
-  claim @lines.has(Line { crossing, event: :arrives(thing, from) })
-  claim every line in old @lines { @lines.has(line) }
+  claim goes_on(old @lines + [Line { crossing, event: :arrives(thing, from) }], @lines, crossing)
+  claim @chapters == old @chapters
 
   @things.push(thing)
   @lines.push(Line { crossing, event: :arrives(thing, from) })
@@ -102,7 +102,8 @@ pub fn Strand.receive(edit self, thing: Thing, from: Tale, crossing: Int) {
 // Mends one trouble after another, until there's one that nothing here can help with.
 fn Strand.tell_on(edit self, crossing: Int) {
   claim @tale == old @tale and @things == old @things and @is_told_out()
-  claim every line in old @lines { @lines.has(line) }
+  claim goes_on(old @lines, @lines, crossing)
+  claim @chapters == old @chapters
 
   var has_mended = false
   while @troubles.first() is some(trouble) {
