@@ -23,6 +23,17 @@ pub spec fn is_present(tale: Tale, lines: [Line], thing: Thing) -> Bool {
   }
 }
 
+// The things that the listener believes are in the tale, with the latest to arrive last.
+pub spec fn company(tale: Tale, lines: [Line]) -> [Thing] {
+  line = lines.last() else return Thing.all.filter(thing => thing.home == tale)
+  earlier = company(tale, lines[..lines.size - 1])
+  match line.event {
+    :arrives(thing, _) => earlier + [thing]
+    :departs(thing, _) => earlier.filter(other => other != thing)
+    else => earlier
+  }
+}
+
 // Whether the listener has heard the trouble begin, and is waiting to hear it mended.
 pub spec fn is_open(lines: [Line], trouble: Trouble) -> Bool {
   line = lines.last() else return false
@@ -43,8 +54,11 @@ spec fn can_follow(tale: Tale, lines: [Line], event: Event) -> Bool {
     :departs(thing, _) => is_present(tale, lines, thing)
     :begins(trouble) => trouble.tale == tale and not is_open(lines, trouble)
     :resumes(trouble) => is_open(lines, trouble)
-    :mends(trouble, helper) =>
-      is_open(lines, trouble) and is_present(tale, lines, helper) and helper.has(trouble.need)
+    :mends(trouble, helper) => is_open(lines, trouble)
+      and is_present(tale, lines, helper)
+      and helper.has(trouble.need)
+      // Of two that could help, it's the later to arrive.
+      and company(tale, lines).last_where(thing => thing.has(trouble.need)) == helper
   }
 }
 

@@ -1,6 +1,6 @@
 // One tale as it stands: who is in it, what's wrong, and all that Grandmother has told of it.
 import ./cast { Tale, Thing }
-import ./story { Event, Line, goes_on, is_coherent, is_open, is_present, was_mended }
+import ./story { Event, Line, company, goes_on, is_coherent, is_open, is_present, was_mended }
 import ./troubles { Trouble }
 
 pub type Strand {
@@ -19,6 +19,7 @@ pub type Strand {
   claim is_coherent(@tale, @lines)
   // Nothing comes or goes without a mention.
   claim every thing: Thing { @things.has(thing) == is_present(@tale, @lines, thing) }
+  claim @things == company(@tale, @lines)
   claim every trouble: Trouble { @begun.has(trouble) == is_open(@lines, trouble) }
   // No trouble is skipped, or begun and then forgotten.
   claim every trouble in @chapters { @troubles.has(trouble) or was_mended(@lines, trouble) }

@@ -22,6 +22,24 @@ test "a thing without the quality mends nothing, but is used when its turn comes
   expect strand.is_happy()
 }
 
+test "of two that could help, the later to arrive does" {
+  (earlier, later) = each((Thing.sheep, Thing.kettle), (Thing.kettle, Thing.sheep))
+  var strand = Strand(:moon, [:pine, :chill])
+  strand.receive(earlier, earlier.home, 1)
+  strand.receive(later, later.home, 2)
+  strand.receive(:ladder, :farm, 3)
+  expect events_at(strand, 3).last() == :mends(:chill, later)
+}
+
+test "a thing that comes home again counts as a new arrival" {
+  var strand = Strand(:farm, [:drought, :crows])
+  strand.receive(:kettle, :sea, 1)
+  strand.give(:goose, :sea, 2)
+  strand.receive(:goose, :sea, 3)
+  strand.receive(:cloud, :moon, 4)
+  expect events_at(strand, 4).last() == :mends(:crows, :goose)
+}
+
 test "a thing that has left can't help" {
   var strand = Strand(:farm, [:drought, :crows])
   strand.give(:goose, :sea, 1)
