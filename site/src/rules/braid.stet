@@ -28,6 +28,8 @@ pub type Braid {
   claim @crossings.size <= 15
   // Grandmother never overlooks something that could help.
   claim @left.is_told_out() and @middle.is_told_out() and @right.is_told_out()
+  // All three tales follow this morning's plot.
+  claim @left.plot == @morning.plot() and @middle.plot == @left.plot and @right.plot == @left.plot
 
 pub fn Braid.new(morning: Morning) -> Braid {
   claim result.morning == morning and result.crossings.is_empty()

@@ -1,4 +1,5 @@
 // One tale as it stands: who is in it, what's wrong, and all that Grandmother has told of it.
+import ./agenda { agenda, chapters, is_in_order, snag_ahead }
 import ./cast { Tale, Thing }
 import ./story { Event, Line, company, goes_on, is_coherent, is_open, is_present, was_mended }
 import ./troubles { Trouble }
@@ -6,8 +7,8 @@ import ./troubles { Trouble }
 pub type Strand {
   pub readonly tale: Tale,
   pub readonly things: List<Thing>,
-  // The troubles that the tale set out with.
-  pub readonly chapters: List<Trouble>,
+  // The plot that the tale set out from.
+  pub readonly plot: ProofOnly<List<Trouble>>,
   // The troubles left to mend, in order. The tale is held up at the first.
   pub readonly troubles: List<Trouble>,
   pub readonly lines: List<Line> = [],
@@ -22,22 +23,29 @@ pub type Strand {
   claim @things == company(@tale, @lines)
   claim every trouble: Trouble { @begun.has(trouble) == is_open(@lines, trouble) }
   // No trouble is skipped, or begun and then forgotten.
-  claim every trouble in @chapters { @troubles.has(trouble) or was_mended(@lines, trouble) }
+  claim every trouble in chapters(@tale, @plot) {
+    @troubles.has(trouble) or was_mended(@lines, trouble)
+  }
   claim every trouble in @begun { @troubles.has(trouble) }
   claim every trouble in @troubles { trouble.tale == @tale }
   claim every snag in @snags { snag.tale == @tale }
+  // Troubles come in the plot's order, and a snag comes the first time that its cause leaves.
+  claim @troubles == agenda(@tale, @plot, @lines)
+  claim is_in_order(@tale, @plot, @lines)
+  claim every thing: Thing {
+    @snags.first_where(snag => snag.cause == thing) == snag_ahead(@tale, @plot, @lines, thing)
+  }
 
 // Takes this tale's troubles from a plot that has those of all three.
 pub fn Strand.new(tale: Tale, plot: [Trouble]) -> Strand {
-  claim result.tale == tale and result.is_told_out()
+  claim result.tale == tale and result.plot == plot and result.is_told_out()
   claim every thing: Thing { result.things.has(thing) == (thing.home == tale) }
 
-  chapters = plot.filter(trouble => trouble.tale == tale and trouble.cause is none)
   var strand = Strand {
     tale,
     things: Thing.all.filter(thing => thing.home == tale),
-    chapters,
-    troubles: chapters,
+    plot: proof_only(plot),
+    troubles: plot.filter(trouble => trouble.tale == tale and trouble.cause is none),
     snags: plot.filter(trouble => trouble.tale == tale and trouble.cause is not none),
   }
 
@@ -47,12 +55,14 @@ pub fn Strand.new(tale: Tale, plot: [Trouble]) -> Strand {
 
 pub fn Strand.is_happy(self) -> Bool {
   claim if result {
-    every trouble in @chapters { was_mended(@lines, trouble) }
+    every trouble in chapters(@tale, @plot) { was_mended(@lines, trouble) }
   }
 
   claim if result {
     every trouble: Trouble { not is_open(@lines, trouble) }
   }
+
+  claim result == agenda(@tale, @plot, @lines).is_empty()
 
   @troubles.is_empty()
 }
@@ -65,6 +75,8 @@ pub spec fn Strand.is_told_out(self) -> Bool {
 
 // The trouble that carrying the thing off would cause.
 pub fn Strand.snag_for(self, thing: Thing) -> Trouble? {
+  claim result == snag_ahead(@tale, @plot, @lines, thing)
+
   @snags.first_where(snag => snag.cause == thing)
 }
 
@@ -76,15 +88,15 @@ pub fn Strand.give(edit self, thing: Thing, to: Tale, crossing: Int) {
   }
 
   claim goes_on(old @lines + [Line { crossing, event: :departs(thing, to) }], @lines, crossing)
-  claim @chapters == old @chapters
+  claim @plot == old @plot
 
-  @things.retain(other => other != thing)
-  @lines.push(Line { crossing, event: :departs(thing, to) })
   if @snag_for(thing) is some(snag) {
     @snags.retain(other => other != snag)
     @troubles.insert(0, snag)
   }
 
+  @things.retain(other => other != thing)
+  @lines.push(Line { crossing, event: :departs(thing, to) })
   @tell_on(crossing)
 }
 
@@ -93,7 +105,7 @@ pub fn Strand.receive(edit self, thing: Thing, from: Tale, crossing: Int) {
   claim @tale == old @tale and @is_told_out()
   claim @things == old @things + [thing]
   claim goes_on(old @lines + [Line { crossing, event: :arrives(thing, from) }], @lines, crossing)
-  claim @chapters == old @chapters
+  claim @plot == old @plot
 
   @things.push(thing)
   @lines.push(Line { crossing, event: :arrives(thing, from) })
@@ -104,7 +116,7 @@ pub fn Strand.receive(edit self, thing: Thing, from: Tale, crossing: Int) {
 fn Strand.tell_on(edit self, crossing: Int) {
   claim @tale == old @tale and @things == old @things and @is_told_out()
   claim goes_on(old @lines, @lines, crossing)
-  claim @chapters == old @chapters
+  claim @plot == old @plot
 
   var has_mended = false
   while @troubles.first() is some(trouble) {
@@ -115,7 +127,12 @@ fn Strand.tell_on(edit self, crossing: Int) {
       @lines.push(Line { crossing, event: :resumes(trouble) })
     }
 
+    // The story still makes sense here, so only the rescue is left to account for.
+    prove is_coherent(@tale, @lines) and is_open(@lines, trouble)
+    prove @things == company(@tale, @lines)
+    prove @troubles == agenda(@tale, @plot, @lines) and is_in_order(@tale, @plot, @lines)
     helper = @things.last_where(thing => thing.has(trouble.need)) else return
+    prove is_present(@tale, @lines, helper)
     @troubles.retain(other => other != trouble)
     @begun.swap_remove(trouble)
     @lines.push(Line { crossing, event: :mends(trouble, helper) })
