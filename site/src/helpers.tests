@@ -1,5 +1,7 @@
 import test_tabs { BrowserTab, wait }
+import ./rules/braid { Braid }
 import ./rules/cast { Thing }
+import ./rules/mornings { Morning }
 
 // Carries each thing in turn, and waits for the cards to settle.
 pub fn carry(tab: BrowserTab, things: [Thing]) {
@@ -14,3 +16,15 @@ pub const neat_monday: List<Thing> = [
   :ladder, :lighthouse, :cloud, :sheep, :cloud, :star, :honeypot, :whale, :honeypot, :goose,
   :honeypot, :goose, :cloud, :kettle, :owl,
 ]
+
+// Any number picks one of the things that can be carried now.
+pub fn picked(braid: Braid, pick: u8) -> Thing {
+  choices = braid.left.things + braid.right.things
+  choices[Int(pick) % choices.size]
+}
+
+pub fn played(morning: Morning, picks: [u8]) -> Braid {
+  var braid = Braid(morning)
+  for pick in picks { expect braid.cross(picked(braid, pick)) }
+  braid
+}

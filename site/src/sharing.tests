@@ -1,5 +1,6 @@
 import test_tabs { css, open_tab }
-import ./helpers { carry, neat_monday }
+import ./helpers { carry, neat_monday, played }
+import ./rules/mornings { Morning }
 
 with test_tabs
 
@@ -22,6 +23,22 @@ test "a friend reads the same braid from its link, and keeps their own" {
   friend.click("Hint")
   friend.back()
   expect friend.has_text(css(".speech"), "Somebody has sent you")
+}
+
+test "a link opens the morning that it was made on" {
+  morning = each(Morning.all)
+  tab = open_tab("/")
+  tab.click(morning.label)
+  carry(tab, played(morning, [5; 15]).carried())
+  tab.click("Copy link")
+  (_, some(query)) = (tab.copied() else "").cut('?') else panic("the link has no query")
+
+  friend = open_tab("/?{query}", browser: "friend")
+  expect friend.attribute(morning.label, "aria-pressed") == "true"
+  expect friend.texts(css(".passages li")) == tab.texts(css(".passages li"))
+  expect friend.count(css(".alert")) == 0
+  friend.click("Braid your own")
+  expect friend.attribute(morning.label, "aria-pressed") == "true"
 }
 
 test "a link that was cut short says so" {

@@ -30,9 +30,13 @@ pub type Braid {
   claim @left.is_told_out() and @middle.is_told_out() and @right.is_told_out()
   // All three tales follow this morning's plot.
   claim @left.plot == @morning.plot() and @middle.plot == @left.plot and @right.plot == @left.plot
+  // The player is never stuck, as both outer strands have something to carry.
+  claim not @left.things.is_empty() and not @right.things.is_empty()
 
 pub fn Braid.new(morning: Morning) -> Braid {
   claim result.morning == morning and result.crossings.is_empty()
+  claim result.left.tale == morning.left and result.right.tale == morning.right
+  claim every thing: Thing { result.strand(thing.home).things.has(thing) }
 
   plot = morning.plot()
   Braid {
@@ -45,6 +49,8 @@ pub fn Braid.new(morning: Morning) -> Braid {
 
 // Returns none if one of the things couldn't have been carried when its turn came.
 pub fn Braid.replay(morning: Morning, carried: [Thing]) -> Braid? {
+  claim if result is some(made) { made.morning == morning and made.carried() == carried }
+
   var braid = Braid(morning)
   for thing in carried {
     if not braid.cross(thing) { return none }
@@ -59,7 +65,12 @@ pub fn Braid.strand(self, tale: Tale) -> read Strand {
   if @left.tale == tale { @left } else if @middle.tale == tale { @middle } else { @right }
 }
 
-pub fn Braid.carried(self) -> List<Thing> { @crossings.map(crossing => crossing.thing) }
+pub fn Braid.carried(self) -> List<Thing> {
+  claim result.size == @crossings.size
+  claim every i in 0..result.size { result[i] == @crossings[i].thing }
+
+  @crossings.map(crossing => crossing.thing)
+}
 
 pub fn Braid.is_done(self) -> Bool { @crossings.size == braid_length }
 

@@ -1,3 +1,4 @@
+import ../helpers { played }
 import ../rules/braid { Braid }
 import ../rules/mornings { Morning }
 
@@ -37,12 +38,7 @@ test "an ending says what was left unmended" {
 // This reader knows only the words. A name in the opening or on a journey adds that thing to the
 // tale, or takes it away if it was there.
 test "a reader of one strand can tell who is in it" (morning: Morning, picks: [u8; 15]) {
-  var braid = Braid(morning)
-  for pick in picks {
-    choices = braid.left.things + braid.right.things
-    expect braid.cross(choices[Int(pick) % choices.size])
-  }
-
+  braid = played(morning, picks)
   for tale in Tale.all {
     told = passages(braid.strand(tale)).flat_map(words_of)
     var present = Set.of(things_named(told[0]))
