@@ -1,4 +1,4 @@
-import test_tabs { BrowserTab, wait }
+import test_tabs { BrowserTab, open_tab, wait }
 import ./rules/braid { Braid }
 import ./rules/cast { Thing }
 import ./rules/mornings { Morning }
@@ -9,6 +9,15 @@ pub fn carry(tab: BrowserTab, things: [Thing]) {
     tab.click("Carry the {thing.noun}")
     wait(1s)
   }
+}
+
+// Opens the page on a saved braid, which is quicker than clicking through it.
+pub fn open_saved(morning: Morning, carried: [Thing]) -> BrowserTab {
+  names = carried.map(thing => "\"{thing.name}\"").join(",")
+  week = `{"today":"DAY","days":[["DAY",{"carried":[NAMES]}]]}`
+  tab = open_tab("/")
+  tab.store(:local, "week", week.replace("DAY", morning.name).replace("NAMES", names))
+  tab
 }
 
 // Ends all three of Monday's tales happily, with no twists.

@@ -1,5 +1,5 @@
 import test_tabs { css, open_tab }
-import ./helpers { carry, neat_monday, played }
+import ./helpers { carry, neat_monday, open_saved, played }
 import ./rules/mornings { Morning }
 
 with test_tabs
@@ -27,9 +27,7 @@ test "a friend reads the same braid from its link, and keeps their own" {
 
 test "a link opens the morning that it was made on" {
   morning = each(Morning.all)
-  tab = open_tab("/")
-  tab.click(morning.label)
-  carry(tab, played(morning, [5; 15]).carried())
+  tab = open_saved(morning, played(morning, [5; 15]).carried())
   tab.click("Copy link")
   (_, some(query)) = (tab.copied() else "").cut('?') else panic("the link has no query")
 

@@ -72,9 +72,18 @@ pub fn Braid.carried(self) -> List<Thing> {
   @crossings.map(crossing => crossing.thing)
 }
 
-pub fn Braid.is_done(self) -> Bool { @crossings.size == braid_length }
+pub fn Braid.is_done(self) -> Bool {
+  claim result == (@crossings.size == 15)
 
-pub fn Braid.happy_endings(self) -> Int { Tale.all.count(tale => @strand(tale).is_happy()) }
+  @crossings.size == braid_length
+}
+
+pub fn Braid.happy_endings(self) -> Int {
+  claim result
+    == [@left.troubles, @middle.troubles, @right.troubles].count(troubles => troubles.is_empty())
+
+  Tale.all.count(tale => @strand(tale).is_happy())
+}
 
 // A tale that's held up for want of the quality. The middle one comes first, as it's the nearest.
 pub fn Braid.waiting_for(self, quality: Quality) -> Tale? {
@@ -88,7 +97,15 @@ pub fn Braid.waiting_for(self, quality: Quality) -> Tale? {
 // Hair is braided from each side in turn. Taking the same side twice running makes a twist.
 pub fn Braid.would_twist(self, side: Side) -> Bool { @crossings.last()?.side == side }
 
+pub spec fn Braid.is_neat(self) -> Bool {
+  every i in 1..@crossings.size { @crossings[i].side != @crossings[i - 1].side }
+}
+
 pub fn Braid.twists(self) -> Int {
+  claim result
+    == range_list(1, @crossings.size).count(i => @crossings[i].side == @crossings[i - 1].side)
+  claim (result == 0) == @is_neat()
+
   var twists = 0
   for i in 1..@crossings.size {
     if @crossings[i].side == @crossings[i - 1].side { twists += 1 }

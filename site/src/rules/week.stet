@@ -2,7 +2,7 @@
 // by the rules when it's read, so nothing in storage can break them.
 import json { Json }
 import ./braid { Braid }
-import ./cast { Thing }
+import ./cast { Tale, Thing }
 import ./mornings { Morning }
 
 // A prize is a heart for each happy ending, or a gold star for all three with no twists.
@@ -10,6 +10,14 @@ pub type Prize = Int where 0 <= it <= gold_star
 pub const gold_star = 4
 
 pub fn prize_for(braid: Braid) -> Prize {
+  claim (result == gold_star)
+    == (braid.crossings.size == 15
+      and braid.is_neat()
+      and every tale: Tale { braid.strand(tale).troubles.is_empty() })
+  claim if result != gold_star {
+    result == if braid.is_done() { braid.happy_endings() } else { 0 }
+  }
+
   if not braid.is_done() { return 0 }
   if braid.happy_endings() == 3 and braid.twists() == 0 { gold_star } else { braid.happy_endings() }
 }
@@ -26,6 +34,9 @@ pub fn Week.best(self, morning: Morning) -> Prize { @days.get(morning)?.best els
 
 // Today's braid, which starts afresh if what was saved couldn't have been played.
 pub fn Week.braid(self) -> Braid {
+  claim result.morning == @today
+  claim result.crossings.is_empty() or @days.get(@today)?.carried == result.carried()
+
   day = @days.get(@today) else return Braid(@today)
   Braid.replay(@today, day.carried) else Braid(@today)
 }
@@ -33,6 +44,17 @@ pub fn Week.braid(self) -> Braid {
 pub fn Week.keep(edit self, braid: Braid) {
   // Trying a morning again never costs a prize.
   claim every morning: Morning { @best(morning) >= (old self).best(morning) }
+
+  // The braid is kept under its own morning, and wins no more and no less than it has earned.
+  claim @days.get(braid.morning)?.carried == braid.carried()
+  claim @best(braid.morning) == max((old self).best(braid.morning), prize_for(braid))
+
+  // The rest of the week stays as it was.
+  claim every morning: Morning {
+    morning == braid.morning or @days.get(morning) == (old @days).get(morning)
+  }
+
+  claim @today == old @today
 
   best = max(@best(braid.morning), prize_for(braid))
   @days[braid.morning] = Day { carried: braid.carried(), best }

@@ -1,5 +1,6 @@
 import test_tabs { css, open_tab, wait }
-import ../helpers { carry, neat_monday }
+import ../helpers { carry, neat_monday, open_saved }
+import ../rules/cast { Thing }
 
 with test_tabs
 
@@ -27,6 +28,40 @@ test "a twist costs the gold star, and a prize outlasts starting over" {
   tab.click("Start over")
   tab.click("Comb it out")
   expect tab.attribute(css("#prize-monday"), "aria-label") == "a gold star"
+}
+
+// A Monday that ends in each way, which follows the neat one and then strays from it.
+fn monday_with(happy_endings: Int, is_twisted: Bool) -> List<Thing> {
+  last: List<Thing> = match (happy_endings, is_twisted) {
+    (3, false) => []
+    (3, true) => [:lighthouse]
+    (2, false) => [:cat, :cloud, :kettle, :ladder]
+    (2, true) => [:lighthouse, :kettle, :cloud, :octopus]
+    (1, false) => [:kettle, :cat, :cloud, :octopus, :sheep, :lighthouse, :star, :ladder]
+    (1, true) => List.filled(8, Thing.owl)
+    (_, false) => [
+      :lighthouse, :kettle, :ladder, :cloud, :star, :sheep, :kettle, :octopus, :lighthouse,
+    ]
+    (_, true) => List.filled(15, Thing.goose)
+  }
+
+  neat_monday[..15 - last.size] + last
+}
+
+test "only three happy endings with no twists win a gold star, and any others win hearts" {
+  (happy_endings, is_twisted) = (each(0..4), each(false, true))
+  carried = monday_with(happy_endings, is_twisted)
+  tab = open_saved(:monday, carried[..14])
+  carry(tab, carried[14..])
+  expect tab.texts(css(".label small")).count(label => label == "ends happily") == happy_endings
+  expect tab.has_text(css(".count"), "· 0 twists") == not is_twisted
+
+  is_gold = happy_endings == 3 and not is_twisted
+  expect tab.count(css("#prize-monday .star")) == if is_gold { 1 } else { 0 }
+  expect tab.count(css("#prize-monday .won")) == if is_gold { 0 } else { happy_endings }
+  expect tab.has_text(css(".speech"), "not a hair out of place") == is_gold
+  verdicts = ["Nobody is saved", "One happy ending", "Two happy endings", "Three happy endings"]
+  expect tab.has_text(css(".speech"), verdicts[happy_endings])
 }
 
 test "one happy ending wins one heart, and leads on to the next morning" {

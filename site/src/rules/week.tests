@@ -1,0 +1,16 @@
+import ../helpers { played }
+
+test "a saved braid comes back with the same three tales" (
+  morning: Morning,
+  picks: [u8; 15],
+  length: u8,
+) {
+  braid = played(morning, picks[..length % 16])
+  var week = Week { today: morning }
+  week.keep(braid)
+  restored = json.decode<Week>(json.encode(week)).braid()
+  expect restored.crossings == braid.crossings
+  for tale in Tale.all {
+    expect restored.strand(tale).lines == braid.strand(tale).lines
+  }
+}
