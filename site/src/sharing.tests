@@ -39,6 +39,16 @@ test "a link opens the morning that it was made on" {
   expect friend.attribute(morning.label, "aria-pressed") == "true"
 }
 
+test "reading a friend's braid saves nothing" {
+  tab = open_saved(:tuesday, [:cat])
+  before = tab.stored(:local, "week")
+  tab.visit("/?braid=monday-{neat_monday.map(thing => thing.name).join("-")}")
+  tab.click(css(".label.tale-sea"))
+  tab.click(css(".charm [data-thing=ladder]"))
+  expect tab.texts(css(".buttons button")) == ["Braid your own"] and tab.count(css(".thing")) == 0
+  expect tab.stored(:local, "week") == before
+}
+
 test "a link that was cut short says so" {
   tab = open_tab("/?braid=monday-ladder-wha")
   expect tab.has_text(css(".alert"), "That link’s braid has come undone")

@@ -81,6 +81,14 @@ test "two tabs take turns at the same braid" {
   expect first.count(css(".charm")) == 2 and second.count(css(".charm")) == 2
 }
 
+test "a hint goes when another tab makes a crossing" {
+  (first, second) = (open_tab("/"), open_tab("/"))
+  first.click("Hint")
+  expect first.count(css(".hinted")) == 1
+  carry(second, [:goose])
+  expect first.count(css(".hinted")) == 0
+}
+
 test "starting over spares a morning that another tab has turned to meanwhile" {
   (first, second) = (open_tab("/"), open_tab("/"))
   carry(first, [:ladder])
@@ -92,10 +100,29 @@ test "starting over spares a morning that another tab has turned to meanwhile" {
   expect second.count(css(".charm")) == 1
 }
 
-test "a saved braid that couldn't have been played starts afresh" {
+test "a saved braid that couldn't have been played starts afresh, and keeps its prize" {
+  tab = open_tab("/")
+  tab.store(:local, "week", `{"days":[["monday",{"carried":["ladder","goose"],"best":2}]]}`)
+  tab.reload()
+  carry(tab, [:whale])
+  expect tab.count(css(".charm")) == 1 and tab.count(css("#prize-monday .won")) == 2
+}
+
+test "a saved week that can't be read starts afresh" {
   tab = open_tab("/")
   tab.store(:local, "week", each("\{", `{"days":{"monday":{"carried":["ladder","goose"]}}}`))
   tab.reload()
   carry(tab, [:whale])
   expect tab.count(css(".charm")) == 1
+}
+
+test "a braid can still be made when there's no room to save it" {
+  tab = open_tab("/")
+  tab.set_storage_full(true)
+  carry(tab, [:ladder, :whale])
+  expect tab.count(css(".charm")) == 2
+  tab.set_storage_full(false)
+  carry(tab, [:goose])
+  tab.reload()
+  expect tab.count(css(".charm")) == 3
 }
