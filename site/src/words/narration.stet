@@ -1,4 +1,5 @@
 // Turns a strand's events into what Grandmother says.
+import ../rules/agenda { has_departed }
 import ../rules/cast { Tale, Thing }
 import ../rules/story { Event, Line }
 import ../rules/strand { Strand }
@@ -20,12 +21,39 @@ pub data Passage {
   troubles: List<Trouble> = [],
 }
 
+// Whether these are the words for the event, and so name its own thing, trouble and helper.
+spec fn tells(words: Str, tale: Tale, event: Event, earlier: [Line]) -> Bool {
+  opaque
+  match event {
+    :arrives(thing, from) => words == arrival(thing, from, tale, has_departed(earlier, thing))
+    :departs(thing, to) => words == departure(thing, to, has_departed(earlier, thing))
+    :begins(trouble) => words == onset(trouble)
+    :resumes(trouble) => words == reminder(trouble)
+    :mends(trouble, helper) => rescue(trouble, helper) == words
+  }
+}
+
+spec fn all_remarks(told: [Passage]) -> [Remark] { told.flat_map(passage => passage.remarks) }
+
 // Gives the tale so far, from its opening. Crossings that passed it by are left out.
 pub fn passages(strand: Strand) -> List<Passage> {
+  // After the opening, each event has one remark, in order, and nothing else is said.
+  claim all_remarks(result).size == strand.lines.size + 1
+  claim all_remarks(result)[0].words == opening(strand.tale)
+  claim every i in 0..strand.lines.size {
+    tells(all_remarks(result)[i + 1].words, strand.tale, strand.lines[i].event, strand.lines[..i])
+  }
+
   var told: List<Passage> = [
     Passage { crossing: 0, remarks: [Remark { mood: :plain, words: opening(strand.tale) }] },
   ]
   for i, line in strand.lines {
+    invariant told.size > 0 and all_remarks(told).size == i + 1
+    invariant all_remarks(told)[0].words == opening(strand.tale)
+    invariant every j in 0..i {
+      tells(all_remarks(told)[j + 1].words, strand.tale, strand.lines[j].event, strand.lines[..j])
+    }
+
     if told[told.size - 1].crossing != line.crossing {
       told.push(Passage { crossing: line.crossing, remarks: [] })
     }
@@ -40,6 +68,8 @@ pub fn passages(strand: Strand) -> List<Passage> {
 }
 
 fn remark(tale: Tale, event: Event, earlier: [Line]) -> Remark {
+  claim tells(result.words, tale, event, earlier)
+
   match event {
     :arrives(thing, from) => Remark {
       mood: :plain,
@@ -50,15 +80,16 @@ fn remark(tale: Tale, event: Event, earlier: [Line]) -> Remark {
       words: departure(thing, to, has_left(thing, earlier)),
     }
     :begins(trouble) => Remark { mood: :trouble, words: onset(trouble) }
-    :resumes(trouble) => Remark {
-      mood: :trouble,
-      words: "But {plight(trouble).who} was still {plight(trouble).state}.",
-    }
+    :resumes(trouble) => Remark { mood: :trouble, words: reminder(trouble) }
     :mends(trouble, helper) => Remark {
       mood: :relief,
       words: rescue(trouble, helper) else panic("a helper lacks the quality"),
     }
   }
+}
+
+fn reminder(trouble: Trouble) -> Text {
+  "But {plight(trouble).who} was still {plight(trouble).state}."
 }
 
 fn has_left(thing: Thing, lines: [Line]) -> Bool {
@@ -67,6 +98,8 @@ fn has_left(thing: Thing, lines: [Line]) -> Bool {
 
 // What Grandmother says of the tale as she ties the ribbon.
 pub fn ending(strand: Strand) -> Text {
+  claim (result == happy_ending(strand.tale)) == strand.is_happy()
+
   trouble = strand.troubles.first() else return happy_ending(strand.tale)
   left = plight(trouble)
   "And when the school bell rang, {left.who} was still {left.state}. The rest will have to keep, my dear."
