@@ -37,3 +37,28 @@ pub fn played(morning: Morning, picks: [u8]) -> Braid {
   for pick in picks { expect braid.cross(picked(braid, pick)) }
   braid
 }
+
+// A braid that wins the morning's gold star.
+pub fn well_played(morning: Morning) -> Braid {
+  carried: List<Thing> = match morning {
+    :monday => neat_monday
+    :tuesday => [
+      :cat, :kettle, :goose, :owl, :octopus, :cat, :cloud, :lighthouse, :honeypot, :star, :whale,
+      :ladder, :kettle, :honeypot, :cloud,
+    ]
+    :wednesday => [
+      :star, :goose, :whale, :owl, :honeypot, :lighthouse, :cloud, :sheep, :octopus, :cat, :ladder,
+      :cloud, :goose, :whale, :kettle,
+    ]
+    :thursday => [
+      :owl, :honeypot, :octopus, :cloud, :sheep, :kettle, :cat, :goose, :cloud, :sheep, :ladder,
+      :cat, :honeypot, :octopus, :lighthouse,
+    ]
+    :friday => [
+      :ladder, :lighthouse, :owl, :honeypot, :kettle, :cloud, :sheep, :octopus, :cat, :goose, :cat,
+      :honeypot, :lighthouse, :cloud, :star,
+    ]
+  }
+
+  Braid.replay(morning, carried) else panic("refused")
+}

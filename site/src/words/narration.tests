@@ -1,11 +1,14 @@
-import ../helpers { played }
+import ../helpers { played, well_played }
 import ../rules/braid { Braid }
 import ../rules/mornings { Morning }
+import ./listener { expect_told_truly }
 
 fn words_of(passage: Passage) -> List<Text> { passage.remarks.map(said => said.words) }
 
-fn things_named(words: Str) -> List<Thing> {
-  Thing.all.filter(thing => words.contains(" {thing.noun}"))
+fn expect_all_told_truly(braid: Braid) {
+  for tale in Tale.all {
+    expect_told_truly(braid, tale, passages(braid.strand(tale)).flat_map(words_of))
+  }
 }
 
 test "a tale is told only at the crossings that touch it" {
@@ -35,25 +38,32 @@ test "an ending says what was left unmended" {
   expect ending(Strand(:sea, [:drought])).starts_with("So Captain Pia reached")
 }
 
-// This reader knows only the words. A name in the opening or on a journey adds that thing to the
-// tale, or takes it away if it was there.
-test "a reader of one strand can tell who is in it" (morning: Morning, picks: [u8; 15]) {
-  braid = played(morning, picks)
-  for tale in Tale.all {
-    told = passages(braid.strand(tale)).flat_map(words_of)
-    var present = Set.of(things_named(told[0]))
-    for words in told[1..] {
-      if Tale.all.any(other => other != tale and words.contains(" to {other.place}.")) {
-        [thing] = things_named(words) else panic("a departure names one thing")
-        expect present.swap_remove(thing)
-      } else if Tale.all.any(
-        other => words.contains("from {other.place}") or words.contains("about {other.place}")
-      ) {
-        [thing] = things_named(words) else panic("an arrival names one thing")
-        expect present.add(thing)
+test "a reader of one strand can tell who came, went and helped" (
+  morning: Morning,
+  picks: [u8; 15],
+) {
+  expect_all_told_truly(played(morning, picks))
+}
+
+// Random games seldom get as far as a tale's last troubles.
+test "so can a reader of a tale that ends happily" {
+  braid = well_played(each(Morning.all))
+  expect braid.happy_endings() == 3
+  expect_all_told_truly(braid)
+}
+
+test "every journey names its thing and the other tale, and no others" {
+  for thing in Thing.all {
+    for here in Tale.all {
+      for there in Tale.all.filter(other => other != here) {
+        for words in [false, true].flat_map(is_again => [
+          arrival(thing, there, here, is_again),
+          departure(thing, there, is_again),
+        ]) {
+          expect Thing.all.filter(other => words.contains(" {other.noun}")) == [thing]
+          expect Tale.all.filter(other => other != here and words.contains(other.place)) == [there]
+        }
       }
     }
-
-    expect present == Set.of(braid.strand(tale).things)
   }
 }
