@@ -1,5 +1,8 @@
-import test_tabs { css, open_tab }
-import ../helpers { carry, neat_monday }
+import test_tabs { BrowserTab, css, open_tab }
+import ../helpers { carry, neat_monday, open_saved, played, well_played }
+import ../rules/braid { Braid }
+import ../rules/mornings { Morning }
+import ../words/listener { expect_told_truly }
 
 with test_tabs
 
@@ -53,4 +56,45 @@ test "the bell ends unfinished tales too, and undo goes back to the last crossin
   expect tab.has_text(css(".ending"), "the Moon was still caught in a pine tree")
   tab.click("Undo")
   expect tab.has_text(css(".speech"), "Last one") and tab.count(css(".thing")) == 12
+}
+
+fn expect_whole_tales(tab: BrowserTab, braid: Braid) {
+  if not braid.is_done() { tab.click("Read") }
+  for tale in Tale.all {
+    strand = braid.strand(tale)
+    tab.click(css(".label.tale-{tale.name}"))
+    sentences = tab.texts(css(".passages .prose span"))
+    expect_told_truly(braid, tale, sentences)
+    expect sentences.size == 1 + strand.lines.size
+    expect tab.texts(css(".ending p")) == if braid.is_done() { [ending(strand)] } else { [] }
+    expect tab.count(css(".ending .scene"))
+      == if braid.is_done() and strand.is_happy() { 1 } else { 0 }
+
+    var beads = List<Text>()
+    for i, crossing in braid.crossings {
+      if crossing.over != tale and crossing.under != tale { continue }
+      beads.push("Crossing {i + 1}")
+      expect tab.attribute(css("#passage-{i + 1} .bead [data-thing]"), "data-thing")
+        == crossing.thing.name
+    }
+
+    expect tab.texts(css(".bead small")) == beads
+  }
+}
+
+test "each strand of any braid shows every arrival, departure and rescue" (
+  morning: Morning,
+  picks: [u8; 15],
+) {
+  set_time_limit(5m)
+  braid = played(morning, picks)
+  expect_whole_tales(open_saved(morning, braid.carried()), braid)
+}
+
+test "so does each strand of a well played morning, halfway and at the bell" {
+  set_time_limit(120s)
+  morning = each(Morning.all)
+  carried = well_played(morning).carried()[..each(8, 15)]
+  braid = Braid.replay(morning, carried) else panic("refused")
+  expect_whole_tales(open_saved(morning, carried), braid)
 }

@@ -1,0 +1,68 @@
+import test_tabs { BrowserTab, css }
+import ../helpers { carry, open_saved, played, well_played }
+import ../rules/braid { Braid }
+import ../rules/mornings { Morning }
+import ../words/listener { expect_told_truly }
+
+with test_tabs
+
+fn expect_cards(tab: BrowserTab, braid: Braid) {
+  strands = [braid.left, braid.middle, braid.right]
+  expect tab.texts(css(".tale h2")) == strands.map(strand => copy strand.tale.title)
+  for strand in strands {
+    card = ".tale.tale-{strand.tale.name}"
+    expect tab.texts(css("{card} .noun")).map(noun => noun.lower_ascii())
+      == strand.things.map(thing => copy thing.noun)
+    expect tab.texts(css("{card} .quality"))
+      == strand.things.flat_map(thing => [copy thing.first.name, copy thing.second.name])
+    expect tab.texts(css("{card} .thing:has(.missed) .noun")).map(noun => noun.lower_ascii())
+      == strand.things
+        .filter(thing => strand.snag_for(thing) is not none)
+        .map(thing => copy thing.noun)
+    expect tab.count(css("{card} .thing:disabled"))
+      == if strand.tale == braid.middle.tale { strand.things.size } else { 0 }
+    expect tab.texts(css("{card} .need, {card} .later")).join(", ") == needs_of(strand)
+  }
+}
+
+fn needs_of(strand: Strand) -> Text {
+  needs = strand.troubles.map(trouble => trouble.need.name)
+  match needs.size {
+    0 => "All is well, keep it so until the bell"
+    1 => "Needs something {needs[0]}, and that’s all"
+    else => "Needs something {needs[0]}, then {needs[1..].join(", ")}"
+  }
+}
+
+// The reader takes the cards' place at the last crossing, so this stops short of it.
+fn follow_on_the_cards(whole: Braid) {
+  tab = open_saved(whole.morning, [])
+  var braid = Braid(whole.morning)
+  var heard = Tale.all.map(tale => latest(tab, tale))
+  for crossing in whole.crossings[..14] {
+    carry(tab, [crossing.thing])
+    expect braid.cross(crossing.thing)
+    expect_cards(tab, braid)
+    for tale in [crossing.over, crossing.under] {
+      heard[Int(tale)] += latest(tab, tale)
+      expect_told_truly(braid, tale, heard[Int(tale)])
+    }
+  }
+}
+
+// Phones and screen readers get the same sentences from the news.
+fn latest(tab: BrowserTab, tale: Tale) -> List<Text> {
+  sentences = tab.texts(css(".tale-{tale.name} .latest span"))
+  expect tab.texts(css(".news .tale-{tale.name} span")) == sentences
+  sentences
+}
+
+test "the cards show and tell all of a well played morning" {
+  set_time_limit(120s)
+  follow_on_the_cards(well_played(each(Morning.all)))
+}
+
+test "and all of a careless one, whose snags pile up" {
+  set_time_limit(120s)
+  follow_on_the_cards(played(:friday, [0, 5, 1, 4, 0, 6, 2, 3, 0, 7, 1, 5, 0, 4, 2]))
+}
