@@ -1,3 +1,6 @@
+import ../helpers { played }
+import ../rules/mornings { Morning }
+
 test "a strand's lanes follow its crossings" {
   braid = Braid.replay(:monday, [:ladder, :whale, :owl]) else panic("refused")
   expect lanes_of(braid, :farm) == [-1, 0, 1, 1]
@@ -11,4 +14,32 @@ test "a lock ends where the next of its strand begins" {
     locks(braid).filter(each_lock => each_lock.tale == :farm) else panic("not three")
   expect first.path.ends_with(" 184.0,294")
   expect second.path.contains(" L184.0,294 ")
+}
+
+// Where the tale's strand has to pass after the braid's last crossing, going by how its cards lie.
+fn knot_of(braid: Braid, tale: Tale) -> Text {
+  x = if braid.left.tale == tale { 136 } else if braid.middle.tale == tale { 160 } else { 184 }
+  "{x}.0,{204 + 30 * braid.crossings.size} "
+}
+
+test "each strand is drawn unbroken, and on top where it crosses over" (
+  morning: Morning,
+  picks: [u8; 15],
+  length: u8,
+) {
+  braid = played(morning, picks[..15 - length % 15])
+  drawn = locks(braid)
+  for i, crossing in braid.crossings {
+    (before, after) = (played(morning, picks[..i]), played(morning, picks[..i + 1]))
+    layers = Tale.all.map(tale => {
+      drawn.find_last_where(hair => {
+        path = "{hair.path} "
+        hair.tale == tale
+          and path.contains(knot_of(before, tale))
+          and path.contains(knot_of(after, tale))
+      }) else panic("a strand has a gap")
+    })
+
+    expect layers[Int(crossing.over)] > layers[Int(crossing.under)]
+  }
 }

@@ -1,5 +1,6 @@
 import test_tabs { css, open_tab }
-import ../helpers { carry }
+import ../helpers { carry, open_saved, well_played }
+import ../rules/mornings { Morning }
 
 with test_tabs
 
@@ -39,4 +40,21 @@ test "a click on a strand reads it, and pointing at a passage marks its charm" {
   tab.click(css(".label.tale-moon"))
   tab.hover(css("#passage-2"))
   expect tab.attribute(css(".charm.marked [data-thing]"), "data-thing") == "owl"
+}
+
+test "a finished braid shows every lock and charm, in order and in its strand's colour" {
+  braid = well_played(each(Morning.all))
+  tab = open_saved(braid.morning, braid.carried())
+  expect tab.count(css(".lock")) == 18 and tab.count(css(".charm")) == 15
+  for i, lock in weave.locks(braid) {
+    drawn = ":not(.lock){" + .lock".repeat(i + 1)}.tale-{lock.tale.name} .ribbon"
+    expect tab.attribute(css(drawn), "d") == lock.path
+  }
+
+  for i, crossing in braid.crossings {
+    charm = ":not(.charm){" + .charm".repeat(i + 1)}.tale-{crossing.over.name}"
+    expect tab.attribute(css("{charm} [data-thing]"), "data-thing") == crossing.thing.name
+    x = if crossing.side == :left { 98 } else { 222 }
+    expect tab.attribute(css(charm), "transform") == "translate({x} {219 + 30 * i})"
+  }
 }
