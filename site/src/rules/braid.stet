@@ -87,6 +87,13 @@ pub fn Braid.happy_endings(self) -> Int {
 
 // A tale that's held up for want of the quality. The middle one comes first, as it's the nearest.
 pub fn Braid.waiting_for(self, quality: Quality) -> Tale? {
+  claim if result is some(tale) { @strand(tale).troubles.first()?.need == quality }
+  claim if result is none {
+    every tale: Tale { @strand(tale).troubles.first()?.need != quality }
+  }
+
+  claim if @middle.troubles.first()?.need == quality { result == @middle.tale }
+
   for tale in [@middle.tale, @left.tale, @right.tale] {
     if @strand(tale).troubles.first()?.need == quality { return tale }
   }

@@ -13,6 +13,9 @@ pub data Outlook {
 
 // Returns none if the thing can't be carried now.
 pub fn outlook(braid: Braid, thing: Thing) -> Outlook? {
+  claim (result is none) == (braid.is_done() or braid.middle.things.has(thing))
+  claim if result is some(seen) { seen.thing == thing and seen.to == braid.middle.tale }
+
   var after = copy braid
   if not after.cross(thing) { return none }
 

@@ -1,3 +1,4 @@
+import ../helpers { played }
 import ./mornings { Morning }
 
 test "every morning can end happily with no twists" {
@@ -19,4 +20,11 @@ test "a plan has a next step only for a braid that has kept to it" {
   expect next_step(plan, Braid(:tuesday)) is none
   expect next_step(plan, Braid.replay(:monday, [:goose]) else panic("refused")) is none
   expect next_step(plan, plan) is none
+}
+
+test "following a plan from any braid wins what it promised" (morning: Morning, picks: [u8; 12]) {
+  var braid = played(morning, picks)
+  plan = finish(braid)
+  while next_step(plan, braid) is some(thing) { expect braid.cross(thing) }
+  expect braid.is_done() and braid.happy_endings() == plan.happy_endings()
 }

@@ -1,5 +1,6 @@
 import test_tabs { css, open_tab, wait }
-import ../helpers { carry }
+import ../helpers { carry, neat_monday, open_saved }
+import ../rules/cast { Thing }
 
 with test_tabs
 
@@ -55,11 +56,21 @@ test "her hints keep their promise" {
     expect tab.count(css(".hinted")) == 0
     tab.click("Hint")
     expect tab.has_text(css(".speech"), "I can see 3 happy endings that way.")
+    hinted = tab.texts(css(".hinted .noun"))[0].lower_ascii()
+    expect tab.has_text(css(".speech"), "I’d carry the {hinted}.")
     tab.click(css(".hinted"))
     wait(1s)
   }
 
   expect tab.attribute(css("#prize-friday"), "aria-label") == "a gold star"
+}
+
+test "a hint promises no more than can still be won" {
+  tab = open_saved(:monday, neat_monday[..7] + List.filled(7, Thing.owl))
+  tab.click("Hint")
+  expect tab.has_text(css(".speech"), "I can see 1 happy ending that way.")
+  tab.click(css(".hinted"))
+  expect tab.attribute(css("#prize-monday"), "aria-label") == "1 happy ending"
 }
 
 test "a hint goes when the braid changes under it" {
