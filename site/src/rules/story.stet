@@ -63,6 +63,15 @@ spec fn can_follow(tale: Tale, lines: [Line], event: Event) -> Bool {
 }
 
 pub spec fn is_coherent(tale: Tale, lines: [Line]) -> Bool {
+  // Whatever else it comes to mean, it never lets an absent or useless thing take the credit.
+  claim if result {
+    every i in 0..lines.size {
+      if lines[i].event is :mends(trouble, helper) {
+        is_present(tale, lines[..i], helper) and helper.has(trouble.need)
+      }
+    }
+  }
+
   line = lines.last() else return true
   earlier = lines[..lines.size - 1]
   is_coherent(tale, earlier) and can_follow(tale, earlier, line.event)

@@ -68,6 +68,8 @@ pub fn passages(strand: Strand) -> List<Passage> {
 }
 
 fn remark(tale: Tale, event: Event, earlier: [Line]) -> Remark {
+  proved require if event is :mends(trouble, helper) { helper.has(trouble.need) }
+  claim never panics
   claim tells(result.words, tale, event, earlier)
 
   match event {
