@@ -8,6 +8,11 @@ import ./views/reader { Reader }
 import ./views/tale_card { TaleCards }
 import ./views/week_bar { WeekBar }
 
+// Only these four save anything, so just opening or reading a friend's link can't.
+claim never uses Storage.set except [game.cross, game.undo, game.start_over, game.go_to]
+
+claim before game.start_over(_) { dialog.confirm returned true }
+
 view Page() {
   <div class="page light">
     <header class="masthead"><h1>"Three Tales, " <em>"One Braid"</em></h1><WeekBar/></header>

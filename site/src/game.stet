@@ -69,9 +69,13 @@ pub action comb_out() {
     accept: "Comb it out",
     decline: "Keep it",
   ) {
-    look_afresh()
-    keep(Braid(morning))
+    start_over(morning)
   }
+}
+
+fn start_over(morning: Morning) {
+  look_afresh()
+  keep(Braid(morning))
 }
 
 pub fn ask_for_hint() {
