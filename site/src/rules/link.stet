@@ -38,10 +38,7 @@ proof fn names_split_again(names: [Str]) {
   claim if names.size > 0 { names.join("-").parts('-').size == names.size }
   claim every i in 0..names.size { names.join("-").parts('-')[i] == names[i] }
 
-  if names.size > 1 {
-    names_split_again(names[..names.size - 1])
-    parts_join(names[..names.size - 1].join("-"), '-', names[names.size - 1])
-  }
+  if names.size > 1 { names_split_again(names[..names.size - 1]) }
 }
 
 // A link never opens another morning, or other crossings, than those that it was made from.

@@ -120,6 +120,8 @@ fn Strand.tell_on(edit self, crossing: Int) {
 
   var has_mended = false
   while @troubles.first() is some(trouble) {
+    // Either line that may be added here follows from those before it.
+    prove trouble.tale == @tale and @begun.has(trouble) == is_open(@lines, trouble)
     if not @begun.has(trouble) {
       @begun.add(trouble)
       @lines.push(Line { crossing, event: :begins(trouble) })
