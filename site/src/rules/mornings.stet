@@ -50,3 +50,12 @@ pub fn Morning.plot(self) -> List<Trouble> {
 
   parts.flat_map(part => part)
 }
+
+// No trouble comes twice in a morning.
+expect Morning.all.all(morning => Set.of(morning.plot()).size == morning.plot().size)
+
+expect Morning.all.map(morning => morning.plot().count(trouble => trouble.cause is none))
+  == [12, 12, 15, 15, 18]
+
+expect Morning.all.map(morning => morning.plot().count(trouble => trouble.cause is not none))
+  == [1, 3, 3, 5, 6]

@@ -1,6 +1,7 @@
 import test_tabs { css, open_tab, wait }
-import ../helpers { carry, neat_monday, open_saved }
+import ../helpers { carry, neat_monday, open_saved, well_played }
 import ../rules/cast { Thing }
+import ../rules/mornings { Morning }
 
 with test_tabs
 
@@ -46,6 +47,44 @@ test "starting over asks first" {
   tab.click("Start over")
   tab.click("Comb it out")
   expect tab.count(css(".charm")) == 0
+}
+
+test "undo retraces any morning's braid, and spares its prize" {
+  set_time_limit(120s)
+  morning = each(Morning.all)
+  tab = open_saved(morning, [])
+  var shown = List<List<Text>>()
+  for thing in well_played(morning).carried() {
+    shown.push(tab.texts(css(".tale")))
+    carry(tab, [thing])
+  }
+
+  for cards in reverse shown {
+    tab.click("Undo")
+    expect tab.texts(css(".tale")) == cards
+  }
+
+  expect tab.attribute(css("#prize-{morning.name}"), "aria-label") == "a gold star"
+}
+
+test "starting over combs out this morning's braid, and no other" {
+  tab = open_saved(:monday, [:ladder, :whale])
+  tab.click("Tuesday")
+  carry(tab, [:cat])
+  tab.click("Start over")
+  tab.click("Comb it out")
+  expect tab.count(css(".charm")) == 0
+  tab.click("Monday")
+  expect tab.count(css(".charm")) == 2
+}
+
+test "the bell opens the tale that was given the last thing, and leads on to the next morning" {
+  day = each(0..5)
+  braid = well_played(Morning.all[day])
+  tab = open_saved(braid.morning, braid.carried())
+  expect tab.texts(css("[aria-selected=true] b")) == [braid.crossings[14].under.title]
+  onward = ["On to Tuesday", "On to Wednesday", "On to Thursday", "On to Friday", ""]
+  expect tab.texts(css(".buttons .primary")).join("") == onward[day]
 }
 
 test "her hints keep their promise" {
