@@ -122,6 +122,11 @@ test "a hint goes when the braid changes under it" {
   expect tab.count(css(".hinted")) == 0
 }
 
+test "she carries on braiding when all three are mended early" {
+  tab = open_saved(:monday, neat_monday[..14])
+  expect tab.has_text(css(".speech"), "All three mended") and tab.count(css(".thing")) == 12
+}
+
 test "she owns up when it's too late for a happy ending" {
   tab = open_tab("/")
   carry(tab, [:goose; 14])

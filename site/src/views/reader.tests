@@ -66,6 +66,13 @@ fn expect_whole_tales(tab: BrowserTab, braid: Braid) {
     sentences = tab.texts(css(".passages .prose span"))
     expect_told_truly(braid, tale, sentences)
     expect sentences.size == 1 + strand.lines.size
+    expect tab.count(css(".passages .mood-relief"))
+      == strand.lines.count(line => line.event is :mends(_, _))
+    for line in strand.lines {
+      :begins(trouble) = line.event else continue
+      expect tab.count(css("#passage-{line.crossing} [data-trouble={trouble.name}]")) == 1
+    }
+
     expect tab.texts(css(".ending p")) == if braid.is_done() { [ending(strand)] } else { [] }
     expect tab.count(css(".ending .scene"))
       == if braid.is_done() and strand.is_happy() { 1 } else { 0 }

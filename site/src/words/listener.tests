@@ -12,6 +12,8 @@ type Listener {
   // The troubles that are waiting to be mended, with the newest last.
   waiting: List<Trouble> = [],
   journeys: List<Journey> = [],
+  // A snag has just been mended, so the trouble that it interrupted has to be taken up again.
+  needs_reminder: Bool = false,
 }
 
 // The sentences make sense alone, and leave a listener knowing just what happened in the tale.
@@ -19,6 +21,7 @@ pub fn expect_told_truly(braid: Braid, tale: Tale, sentences: [Text]) {
   var listener = Listener { tale, present: things_named(sentences[0]) }
   for words in sentences[1..] { listener.hear(words) }
 
+  expect not listener.needs_reminder
   expect listener.present == braid.strand(tale).things
   expect listener.waiting.last() == braid.strand(tale).troubles.first()
   expect listener.journeys
@@ -29,7 +32,11 @@ pub fn expect_told_truly(braid: Braid, tale: Tale, sentences: [Text]) {
 
 fn Listener.hear(edit self, words: Str) {
   elsewhere = Tale.all.filter(other => other != @tale)
-  if Trouble.all.first_where(other => onset(other) == words) is some(trouble) {
+  if @needs_reminder and @waiting.last() is some(trouble) {
+    expect words == "But {plight(trouble).who} was still {plight(trouble).state}."
+    expect things_named(words).is_empty()
+    @needs_reminder = false
+  } else if Trouble.all.first_where(other => onset(other) == words) is some(trouble) {
     // A snag blames a thing, which has to be the one that has just left.
     if trouble.cause is some(cause) {
       expect @journeys.last()?.thing == cause and not @present.has(cause)
@@ -47,12 +54,10 @@ fn Listener.hear(edit self, words: Str) {
     expect words.starts_with("Home came") == (thing.home == @tale)
     @present.push(thing)
     @journeys.push(Journey { thing, from, to: @tale })
-  } else if things_named(words).is_empty() {
-    trouble = @waiting.last() else panic("a reminder of nothing")
-    expect words == "But {plight(trouble).who} was still {plight(trouble).state}."
   } else {
     trouble = @waiting.pop() else panic("a rescue from nothing")
     expect @present.last_where(thing => thing.has(trouble.need)) == only_thing_named(words)
+    @needs_reminder = not @waiting.is_empty()
   }
 }
 

@@ -38,6 +38,17 @@ test "an ending says what was left unmended" {
   expect ending(Strand(:sea, [:drought])).starts_with("So Captain Pia reached")
 }
 
+test "an ending names no thing, since any of them may be elsewhere" {
+  trouble = each(Trouble.all)
+  var strand = Strand(trouble.tale, [trouble])
+  if trouble.cause is some(thing) {
+    strand.give(thing, if thing.home == :sea { :farm } else { :sea }, 1)
+  }
+
+  words = "{ending(strand)} {ending(Strand(trouble.tale, []))}"
+  expect not Thing.all.any(thing => words.contains(" {thing.noun}"))
+}
+
 test "a reader of one strand can tell who came, went and helped" (
   morning: Morning,
   picks: [u8; 15],
