@@ -26,25 +26,40 @@ It's written in Stet, whose pages are experimental. It has only been tried in Ch
 
 Grandmother's telling is kept as a list of events for each tale. These hold for every braid that can be made.
 
-- **Each of the twelve things is in exactly one tale.** A crossing moves the chosen thing from an outer tale to the middle one, moves nothing else, and swaps those two strands. It's refused only if the thing is in the middle already, or fifteen have been made.
-- **A trouble is mended only by something that's present and has the quality.** And a tale never stays held up while something in it could help.
-- **Each strand's events make sense alone.** Its arrivals and departures account for exactly what's in it. Nothing leaves that isn't there or arrives that is, and no trouble is mended before it begins. Each crossing is recorded in both of its tales.
-- A tale counts as happy only when every trouble that it set out with, or that has begun since, was mended.
-- There are words for every rescue that the rules allow.
-- Saving a braid never lowers a morning's best prize.
+- **Each of the twelve things is in exactly one tale.** A crossing moves the chosen thing from an outer tale to the middle one, moves nothing else, and swaps those two strands. It's refused only if the thing is in the middle already, or fifteen have been made. Both outer strands always have something to carry.
+- **A trouble is mended only by something that's present and has the quality.** Of two such things, it's the later to arrive. A tale never stays held up while something in it could help.
+- **Each strand's events make sense alone.** Its arrivals and departures account for exactly what's in it. Nothing leaves that isn't there or arrives that is, and no trouble is mended before it begins.
+- A crossing adds one departure to one tale and one arrival to another, followed by whatever they lead to. What has been told keeps its order and is only added to, and the third strand stays exactly as it was.
+- A tale meets its morning's troubles in order. A snag, which is the trouble that a **!** warns of, comes just the first time that its thing leaves, and goes ahead of the rest.
+- A tale counts as happy just when every trouble that it set out with, or that has begun since, was mended.
+
+These proofs go beyond the events, and each has a point where it stops.
+
+| What's proved | What's only tested |
+|-|-|
+| After a tale's opening, each event is told once and in order, in the words that were written for it. So a rescue is told in the words for its real helper, and there are words for every rescue that the rules allow. Only a happy tale gets the happy ending. | That those words name the right things and places, and how they're grouped into passages. |
+| A gold star is won by just those finished braids that have three happy endings and never take the same side twice running. Any other finished braid wins a heart for each happy ending, and an unfinished one wins nothing. | The marks and the verdict that the page shows. |
+| Saving a braid keeps its crossings under its own morning, with the better of its prize and the old one. It changes no other morning. | Looking up the old prize, and the browser's storage. |
+| If a finished braid's link opens, it has the same morning and carries the same things in the same order. So does a braid that's replayed, as one is after a reload or an undo. | That every such link does open, and every replay does succeed, with the same three tales. |
+| A quality is said to be wanted just when some tale is held up for want of it, and the tale that's named is one of those. | The colour that the word is given. |
+
+The page starts a braid over only after a yes, and the compiler checks that nothing is saved except by a crossing, an undo, starting over or a change of morning. Those two rely on Stet's experimental model of a page, and say nothing of which braid is saved.
 
 ## What's only tested
 
-- The words that the events turn into. A reader who is given only one strand's sentences, from random games, can tell what's in the tale. A rescue names its helper and no other thing. Whether the prose reads well was judged by eye.
-- That both outer strands always have something to carry, and that each morning can win a gold star.
-- Which troubles a morning has, when a **!** causes one, twists, prizes, previews and hints. Hints come from a limited search, and may miss a better ending.
-- All that the page shows and does, including the drawn braid, undo, saving, two tabs at once, links and narrow windows. If two tabs save within milliseconds of each other, the later one wins.
+- The sentences. A listener who is given only one strand's, from random and well played games, can tell what's in the tale, where each thing came from and went, and that each helper was there and had the quality. An interrupted trouble is always taken up again. Whether the prose reads well, and whether the drawings suit it, was judged by eye.
+- All that the page shows, since no claim covers a view. The same listener reads whole games from the reader and from the cards, and each drawn strand is followed from end to end.
+- That each morning can win a gold star, how many troubles it has, and that none comes twice.
+- What a preview foresees, and hints. Hints come from a limited search, and may miss a better ending.
+- The controls, including undo, saving, two tabs at once and narrow windows, and that a friend's link leaves your own braids and prizes alone. If two tabs save within milliseconds of each other, the later one wins.
+
+A link or a saved braid is checked as the page runs, by braiding it again under the rules. One that couldn't have been played is set aside. A saved prize is only checked to be in range.
 
 ## The code
 
 | In site/src | What it has |
 |-|-|
-| rules/ | The game and its claims, with no vars or views. Begin with story.stet, strand.stet and braid.stet |
+| rules/ | The game and its claims, with no vars or views. Begin with story.stet, agenda.stet, strand.stet and braid.stet |
 | words/ | All that Grandmother says |
 | art/ | The SVG drawings, and the braid's geometry in weave.stet |
 | game.stet, sharing.stet | The page's state |

@@ -8,7 +8,7 @@ import ./views/reader { Reader }
 import ./views/tale_card { TaleCards }
 import ./views/week_bar { WeekBar }
 
-// Only these four save anything, so just opening or reading a friend's link can't.
+// Nothing is saved except by a crossing, an undo, starting over or a change of morning.
 claim never uses Storage.set except [game.cross, game.undo, game.start_over, game.go_to]
 
 claim before game.start_over(_) { dialog.confirm returned true }
