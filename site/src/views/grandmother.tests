@@ -104,6 +104,16 @@ test "her hints keep their promise" {
   expect tab.attribute(css("#prize-friday"), "aria-label") == "a gold star"
 }
 
+test "one hint never promises less than the last, where planning afresh would" {
+  tab = open_saved(:friday, [:sheep, :star, :lighthouse])
+  for _ in 0..2 {
+    tab.click("Hint")
+    expect tab.has_text(css(".speech"), "I can see 3 happy endings that way.")
+    tab.click(css(".hinted"))
+    wait(1s)
+  }
+}
+
 test "a hint promises no more than can still be won" {
   tab = open_saved(:monday, neat_monday[..7] + List.filled(7, Thing.owl))
   tab.click("Hint")
