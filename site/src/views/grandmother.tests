@@ -143,3 +143,12 @@ test "she owns up when it's too late for a happy ending" {
   tab.click("Hint")
   expect tab.has_text(css(".speech"), "I can’t see a happy ending from here")
 }
+
+test "she sees the happy endings again once a hopeless braid is combed out" {
+  tab = open_saved(:monday, [:goose; 14])
+  tab.click("Hint")
+  tab.click("Start over")
+  tab.click("Comb it out")
+  tab.click("Hint")
+  expect tab.has_text(css(".speech"), "I can see 3 happy endings that way.")
+}
