@@ -5,7 +5,7 @@ import ./rules/braid { Braid, Crossing }
 import ./rules/cast { Tale, Thing }
 import ./rules/mornings { Morning }
 import ./rules/outlook { outlook }
-import ./rules/plan { Hint, finish, next_step }
+import ./rules/plan { Hint, next_step, plan_for }
 import ./rules/week { Week }
 import ./sharing
 
@@ -20,8 +20,7 @@ pub live braid = sharing.visitor else @progress.braid()
 // The thing that has the pointer or the focus.
 var considered: Thing? = none
 
-// Grandmother keeps to her plan while it's followed, so that one hint never promises less than the
-// last.
+// The finished braid that Grandmother's last hint was leading to.
 var her_plan: Braid? = none
 pub var hint: Hint? = none
 
@@ -80,12 +79,7 @@ fn start_over(morning: Morning) {
 
 pub fn ask_for_hint() {
   look_afresh()
-  planned = if @her_plan is some(earlier) and next_step(earlier, @braid) is not none {
-    copy earlier
-  } else {
-    finish(@braid)
-  }
-
+  planned = plan_for(@braid, @her_plan)
   @hint =
     next_step(planned, @braid).map(thing => Hint { thing, happy_endings: planned.happy_endings() })
   @her_plan = planned

@@ -3,6 +3,7 @@
 import ./braid { Braid, Side }
 import ./cast { Tale, Thing }
 import ./troubles { Trouble }
+import ./week { prize_for }
 
 const braids_kept = 60
 
@@ -14,6 +15,23 @@ pub fn finish(braid: Braid) -> Braid {
   if neat.happy_endings() == 3 { return neat }
   twisted = search(braid, may_twist: true)
   if twisted.happy_endings() > neat.happy_endings() { twisted } else { neat }
+}
+
+// The plan to give a hint from, where `earlier` is the one that the last hint came from.
+pub fn plan_for(braid: Braid, earlier: Braid?) -> Braid {
+  // Having asked before never makes her advice worse.
+  claim prize_for(result) >= prize_for(finish(braid))
+
+  // While a plan is followed, one hint never promises less than the last.
+  claim if earlier is some(plan) and next_step(plan, braid) is not none {
+    prize_for(result) >= prize_for(plan)
+  }
+
+  // She never goes by a plan that the braid has strayed from.
+  claim identical(result, finish(braid)) or next_step(result, braid) is not none
+
+  if earlier is some(plan) and next_step(plan, braid) is not none { return plan }
+  finish(braid)
 }
 
 // What the plan carries next, or none if the braid has strayed from it.
