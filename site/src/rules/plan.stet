@@ -3,7 +3,7 @@
 import ./braid { Braid, Side }
 import ./cast { Tale, Thing }
 import ./troubles { Trouble }
-import ./week { prize_for }
+import ./week { gold_star, prize_for }
 
 const braids_kept = 60
 
@@ -30,8 +30,13 @@ pub fn plan_for(braid: Braid, earlier: Braid?) -> Braid {
   // She never goes by a plan that the braid has strayed from.
   claim identical(result, finish(braid)) or next_step(result, braid) is not none
 
-  if earlier is some(plan) and next_step(plan, braid) is not none { return plan }
-  finish(braid)
+  plan = earlier else return finish(braid)
+  if next_step(plan, braid) is none { return finish(braid) }
+  if prize_for(plan) == gold_star { return plan }
+
+  // A plan includes the player's own earlier crossings, so after an undo there may be a better one.
+  fresh = finish(braid)
+  if prize_for(plan) > prize_for(fresh) { plan } else { fresh }
 }
 
 // What the plan carries next, or none if the braid has strayed from it.
