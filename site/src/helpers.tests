@@ -11,12 +11,17 @@ pub fn carry(tab: BrowserTab, things: [Thing]) {
   }
 }
 
-// Opens the page on a saved braid, which is quicker than clicking through it.
-pub fn open_saved(morning: Morning, carried: [Thing]) -> BrowserTab {
+// What the browser has stored for a player who has made just this braid.
+pub fn saved_week(morning: Morning, carried: [Thing]) -> Text {
   names = carried.map(thing => "\"{thing.name}\"").join(",")
   week = `{"today":"DAY","days":[["DAY",{"carried":[NAMES]}]]}`
+  week.replace("DAY", morning.name).replace("NAMES", names)
+}
+
+// Opens the page on a saved braid, which is quicker than clicking through it.
+pub fn open_saved(morning: Morning, carried: [Thing]) -> BrowserTab {
   tab = open_tab("/")
-  tab.store(:local, "week", week.replace("DAY", morning.name).replace("NAMES", names))
+  tab.store(:local, "week", saved_week(morning, carried))
   tab
 }
 

@@ -1,5 +1,5 @@
 import test_tabs { css, open_tab, wait }
-import ../helpers { carry, neat_monday, open_saved }
+import ../helpers { carry, neat_monday, open_saved, saved_week }
 import ../rules/cast { Thing }
 
 with test_tabs
@@ -98,6 +98,14 @@ test "starting over spares a morning that another tab has turned to meanwhile" {
   first.click("Comb it out")
   wait(1s)
   expect second.count(css(".charm")) == 1
+}
+
+test "a tab that slept through another's crossings doesn't erase them" {
+  tab = open_saved(:monday, [:ladder])
+  tab.store(:local, "week", saved_week(:monday, neat_monday[..13]), is_heard: false)
+  carry(tab, [:whale])
+  tab.reload()
+  expect tab.texts(css(".count")) == ["13 of 15 crossings · 0 twists"]
 }
 
 test "a saved braid that couldn't have been played starts afresh, and keeps its prize" {
