@@ -15,7 +15,7 @@ const crossing_time = 600ms
 live saved = storage.slot("week", Week(), on.outside_change: look_afresh())
 
 pub live progress = @saved.value
-pub live braid = sharing.visitor else @progress.braid()
+pub live braid = sharing.visitor else @progress.braid(@progress.today)
 
 // The thing that has the pointer or the focus.
 var considered: Thing? = none
@@ -48,7 +48,7 @@ pub action cross(thing: Thing) {
   @hint = none
   var next = copy @braid
   if not next.cross(thing) { return }
-  keep(next)
+  keep(next, @braid)
   await sleep(crossing_time)
 }
 
@@ -56,25 +56,26 @@ pub fn undo() {
   look_afresh()
   var carried = @braid.carried()
   _ = carried.pop()
-  keep(Braid.replay(@braid.morning, carried) else panic("these were all carried before"))
+  shorter = Braid.replay(@braid.morning, carried) else panic("these were all carried before")
+  keep(shorter, @braid)
 }
 
 pub action comb_out() {
   skip if running
 
-  morning = @braid.morning
+  seen = copy @braid
   if await dialog.confirm(
     "Comb out this braid and start over?",
     accept: "Comb it out",
     decline: "Keep it",
   ) {
-    start_over(morning)
+    start_over(seen)
   }
 }
 
-fn start_over(morning: Morning) {
+fn start_over(seen: Braid) {
   look_afresh()
-  keep(Braid(morning))
+  keep(Braid(seen.morning), seen)
 }
 
 pub fn ask_for_hint() {
@@ -91,9 +92,9 @@ pub fn go_to(morning: Morning) {
   @saved.change(it => it.today = morning)
 }
 
-fn keep(next: Braid) {
+fn keep(next: Braid, seen: Braid) {
   sharing.leave_link()
-  @saved.change(it => it.keep(next))
+  _ = @saved.change(it => it.keep(next, seen))
 }
 
 // Forgets whatever was being looked at, since it may not be in the braid that comes next.

@@ -32,22 +32,30 @@ pub fn Week.new() -> Week { Week {} }
 
 pub fn Week.best(self, morning: Morning) -> Prize { @days.get(morning)?.best else 0 }
 
-// Today's braid, which starts afresh if what was saved couldn't have been played.
-pub fn Week.braid(self) -> Braid {
-  claim result.morning == @today
-  claim result.crossings.is_empty() or @days.get(@today)?.carried == result.carried()
+// The morning's braid, which starts afresh if what was saved couldn't have been played.
+pub fn Week.braid(self, morning: Morning) -> Braid {
+  claim result.morning == morning
+  claim result.crossings.is_empty() or @days.get(morning)?.carried == result.carried()
 
-  day = @days.get(@today) else return Braid(@today)
-  Braid.replay(@today, day.carried) else Braid(@today)
+  day = @days.get(morning) else return Braid(morning)
+  Braid.replay(morning, day.carried) else Braid(morning)
 }
 
-pub fn Week.keep(edit self, braid: Braid) {
+// Saves a braid in place of `seen`, which the player was looking at. Returns false if that morning
+// has another braid by now, as it may if a second tab is open.
+pub fn Week.keep(edit self, braid: Braid, seen: Braid) -> Bool {
+  // No braid is ever replaced that the player hasn't seen.
+  claim result == ((old self).braid(braid.morning).carried() == seen.carried())
+  claim if not result { identical(self, old self) }
+
   // Trying a morning again never costs a prize.
   claim every morning: Morning { @best(morning) >= (old self).best(morning) }
 
   // The braid is kept under its own morning, and wins no more and no less than it has earned.
-  claim @days.get(braid.morning)?.carried == braid.carried()
-  claim @best(braid.morning) == max((old self).best(braid.morning), prize_for(braid))
+  claim if result {
+    @days.get(braid.morning)?.carried == braid.carried()
+      and @best(braid.morning) == max((old self).best(braid.morning), prize_for(braid))
+  }
 
   // The rest of the week stays as it was.
   claim every morning: Morning {
@@ -58,4 +66,5 @@ pub fn Week.keep(edit self, braid: Braid) {
 
   best = max(@best(braid.morning), prize_for(braid))
   @days[braid.morning] = Day { carried: braid.carried(), best }
+  true
 }

@@ -6,9 +6,9 @@ test "a saved braid comes back with the same three tales" (
   length: u8,
 ) {
   braid = played(morning, picks[..length % 16])
-  var week = Week { today: morning }
-  week.keep(braid)
-  restored = json.decode<Week>(json.encode(week)).braid()
+  var week = Week()
+  expect week.keep(braid, Braid(morning))
+  restored = json.decode<Week>(json.encode(week)).braid(morning)
   expect restored.crossings == braid.crossings
   for tale in Tale.all {
     expect restored.strand(tale).lines == braid.strand(tale).lines

@@ -1,4 +1,4 @@
-import test_tabs { css, open_tab, wait }
+import test_tabs { BrowserTab, css, open_tab, wait }
 import ../helpers { carry, neat_monday, open_saved, saved_week }
 import ../rules/cast { Thing }
 
@@ -106,6 +106,28 @@ test "a tab that slept through another's crossings doesn't erase them" {
   carry(tab, [:whale])
   tab.reload()
   expect tab.texts(css(".count")) == ["13 of 15 crossings · 0 twists"]
+}
+
+test "whatever is pressed in a sleeping tab, it wakes to the braid that's saved" {
+  // The other tab has gone on, gone back, gone another way or finished.
+  newer =
+    each(neat_monday[..13], neat_monday[..1], [Thing.ladder, Thing.whale][..], neat_monday[..])
+  presses =
+    each(["Carry the owl"][..], ["Undo"][..], ["Start over", "Comb it out"][..], ["Monday"][..])
+  tab = open_saved(:monday, neat_monday[..2])
+  tab.store(:local, "week", saved_week(:monday, newer), is_heard: false)
+  for label in presses { tab.click(label) }
+  expect_charms(tab, newer)
+  expect tab.has_text(css("body"), "changed in another tab") == (presses[0] != "Monday")
+  tab.reload()
+  expect_charms(tab, newer)
+}
+
+fn expect_charms(tab: BrowserTab, carried: [Thing]) {
+  expect tab.count(css(".charm")) == carried.size
+  for i, thing in carried {
+    expect tab.count(css(":not(.charm){" + .charm".repeat(i + 1)} [data-thing={thing.name}]")) == 1
+  }
 }
 
 test "a saved braid that couldn't have been played starts afresh, and keeps its prize" {
