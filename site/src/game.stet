@@ -1,6 +1,7 @@
 // The page's state, and the only code that changes it.
 import storage
 import widgets/dialog
+import widgets/toasts
 import ./rules/braid { Braid, Crossing }
 import ./rules/cast { Tale, Thing }
 import ./rules/mornings { Morning }
@@ -94,7 +95,10 @@ pub fn go_to(morning: Morning) {
 
 fn keep(next: Braid, seen: Braid) {
   sharing.leave_link()
-  _ = @saved.change(it => it.keep(next, seen))
+  if not @saved.change(it => it.keep(next, seen)) {
+    look_afresh()
+    toasts.show("This braid has been changed in another tab, so here it is as it stands.")
+  }
 }
 
 // Forgets whatever was being looked at, since it may not be in the braid that comes next.

@@ -64,6 +64,7 @@ pub fn Week.keep(edit self, braid: Braid, seen: Braid) -> Bool {
 
   claim @today == old @today
 
+  if @braid(braid.morning).carried() != seen.carried() { return false }
   best = max(@best(braid.morning), prize_for(braid))
   @days[braid.morning] = Day { carried: braid.carried(), best }
   true

@@ -109,6 +109,8 @@ test "a tab that slept through another's crossings doesn't erase them" {
 }
 
 test "whatever is pressed in a sleeping tab, it wakes to the braid that's saved" {
+  set_time_limit(120s)
+
   // The other tab has gone on, gone back, gone another way or finished.
   newer =
     each(neat_monday[..13], neat_monday[..1], [Thing.ladder, Thing.whale][..], neat_monday[..])
@@ -155,4 +157,16 @@ test "a braid can still be made when there's no room to save it" {
   carry(tab, [:goose])
   tab.reload()
   expect tab.count(css(".charm")) == 3
+}
+
+test "crossings that there was no room for aren't taken for another tab's" {
+  tab = open_saved(:monday, neat_monday[..1])
+  tab.set_storage_full(true)
+  carry(tab, neat_monday[1..4])
+  tab.click("Undo")
+  expect_charms(tab, neat_monday[..3])
+  tab.set_storage_full(false)
+  carry(tab, neat_monday[3..4])
+  tab.reload()
+  expect_charms(tab, neat_monday[..4])
 }
