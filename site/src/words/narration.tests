@@ -78,3 +78,9 @@ test "every journey names its thing and the other tale, and no others" {
     }
   }
 }
+
+test "a sheep that comes home full of tales doesn't then say nothing" {
+  braid = Braid.replay(:tuesday, [:cat, :sheep, :sheep]) else panic("refused")
+  told = words_of(passages(braid.strand(:farm))[3]).join(" ")
+  expect told.contains("full of tales") and not told.contains("said nothing")
+}
