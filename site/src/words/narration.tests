@@ -79,8 +79,25 @@ test "every journey names its thing and the other tale, and no others" {
   }
 }
 
-test "a sheep that comes home full of tales doesn't then say nothing" {
-  braid = Braid.replay(:tuesday, [:cat, :sheep, :sheep]) else panic("refused")
-  told = words_of(passages(braid.strand(:farm))[3]).join(" ")
-  expect told.contains("full of tales") and not told.contains("said nothing")
+// A snag's cause can mend it only by coming home, so those two sentences are always heard together.
+// No test can tell whether they agree. Each pair has been read, and has to be again if it changes.
+test "each homecoming agrees with the rescue that follows it" {
+  var told = List<Text>()
+  for snag in Trouble.all {
+    thing = snag.cause else continue
+    away: Tale = if thing.home == :sea { :farm } else { :sea }
+    var strand = Strand(snag.tale, [snag])
+    strand.give(thing, away, 1)
+    strand.receive(thing, away, 2)
+    told.push(words_of(passages(strand)[2]).join(" "))
+  }
+
+  expect told == [
+    "Home came the ladder, full of tales about the sea. The ladder leaned on the barn as though it had never been away, and Farmer Odo climbed down, thanking every rung.",
+    "Home came the sheep, full of tales about the sea. The sheep turned round twice and lay down on the turnip, until the frost gave up for the year.",
+    "Home came the little star, full of tales about the sea. “You can look now,” said the little star, and shone into every shadow until the Moon could see that there was nothing in them.",
+    "Home came the rain cloud, full of tales about the sea. The rain cloud squeezed in under the Moon and eased out the thistles, prickle by prickle. Neither of them ever spoke of it again.",
+    "Home came the whale, full of tales about the farm. The whale, who was very sorry, picked up the mast like a toothpick and tapped it into its hole with her chin.",
+    "Home came the octopus, full of tales about the farm. The octopus sighed, and undid the knot from eight ends at once. When Captain Pia was the right way up, he labelled all the ropes.",
+  ]
 }
