@@ -79,7 +79,7 @@ test "every journey names its thing and the other tale, and no others" {
   }
 }
 
-// A snag's cause can mend it only by coming home, so those two sentences are always heard together.
+// A snag's cause can mend it only by coming home, so those two sentences are often heard together.
 // No test can tell whether they agree. Each pair has been read, and has to be again if it changes.
 test "each homecoming agrees with the rescue that follows it" {
   var told = List<Text>()

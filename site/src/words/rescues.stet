@@ -24,7 +24,7 @@ pub table rescue(trouble: Trouble, helper: Thing) -> Str? {
   :crows     | :kettle     => "The kettle let out such a shriek that the crows took it for the last train home, and all rushed off to catch it."
   :hayloft   | :ladder     => "The ladder leaned on the barn as though it had never been away, and Farmer Odo climbed down, thanking every rung."
   :hayloft   | :lighthouse => "The lighthouse shuffled up to the barn. Farmer Odo stepped in at the top and came out at the bottom, rather dizzy from the stairs."
-  :frost     | :sheep      => "The sheep said nothing about where she had been. She just lay down on the turnip until the frost gave up for the year."
+  :frost     | :sheep      => "The sheep turned round twice and lay down on the turnip, until the frost gave up for the year."
   :frost     | :kettle     => "The kettle sat by the turnip and puffed steam at it, until the frost ran off down the furrow and did not come back."
   :pine      | :ladder     => "The ladder stood on tiptoe against the pine, and it was exactly long enough. Down came the Moon, bump, bump, bump, a rung at a time."
   :pine      | :lighthouse => "The lighthouse stood next to the pine and offered its balcony. The Moon rolled in, and rattled down the stairs like a marble."
