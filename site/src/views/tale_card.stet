@@ -50,7 +50,7 @@ view TaleCard(strand: Strand, side: Side?) {
   >
     <Place side={side}/>
     <Scene tale={strand.tale} trouble={strand.troubles.first()}/>
-    <h2>{strand.tale.title}</h2>
+    <h2><span>{strand.tale.title}</span></h2>
     <Needs strand={strand}/>
     <ul class="things">
       for thing in strand.things {

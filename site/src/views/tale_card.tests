@@ -69,3 +69,10 @@ test "and all of a careless one, whose snags pile up" {
   set_time_limit(120s)
   follow_on_the_cards(played(:friday, [0, 5, 1, 4, 0, 6, 2, 3, 0, 7, 1, 5, 0, 4, 2]))
 }
+
+test "a title doesn't cover its tale's trouble on the narrowest phone" {
+  tab = open_saved(:monday, [])
+  tab.resize(320, 640)
+  expect not tab.bounding_box(css(".tale-farm h2 span"))
+    .overlaps(tab.bounding_box(css(".tale-farm .plight")))
+}
