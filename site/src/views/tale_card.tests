@@ -70,9 +70,25 @@ test "and all of a careless one, whose snags pile up" {
   follow_on_the_cards(played(:friday, [0, 5, 1, 4, 0, 6, 2, 3, 0, 7, 1, 5, 0, 4, 2]))
 }
 
-test "a title doesn't cover its tale's trouble on the narrowest phone" {
-  tab = open_saved(:monday, [])
-  tab.resize(320, 640)
-  expect not tab.bounding_box(css(".tale-farm h2 span"))
-    .overlaps(tab.bounding_box(css(".tale-farm .plight")))
+// Each of the `inner` elements lies within the `outer` one that's at the same place in its list.
+fn expect_inside(tab: BrowserTab, inner: Str, outer: Str) {
+  boxes = tab.bounding_boxes(css(outer))
+  for i, words in tab.bounding_boxes(css(inner)) {
+    // A letter's box may be a little taller than its line.
+    expect words.y >= boxes[i].y - 2.0
+      and words.y + words.height <= boxes[i].y + boxes[i].height + 2.0
+  }
+}
+
+test "the cards have room for their words, however wide the window is" {
+  set_time_limit(120s)
+  tab = open_saved(:friday, [:ladder, :lighthouse, :star])
+  for width in [320, 340, 360, 414, 719, 720, 900, 1149, 1150, 1600] {
+    tab.resize(width, 800)
+    expect_inside(tab, ".tale h2 span", ".tale h2")
+    expect_inside(tab, ".place small", ".place:has(small)")
+    expect not tab.overflows_horizontally(
+      css(".place, .tale h2, .needs, .thing, .noun, .qualities")
+    )
+  }
 }
