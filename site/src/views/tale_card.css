@@ -127,9 +127,9 @@ h2 { padding: 9px 12px 2px; color: var(--deep); font-size: 1.25rem; }
   .tales { --gap: 6px; }
   .tale { border-radius: 10px; background: var(--wash); }
   .tale[data-place="middle"] { box-shadow: 0 0 0 2px var(--ribbon); }
-  .place { flex-direction: column; justify-content: center; height: 38px; padding: 0; }
-  .place small { font-size: 0.7rem; }
-  h2 { height: calc(2lh + 6px); padding: 6px 6px 0; font-size: 1rem; line-height: 1.05; }
+  .place { flex-direction: column; justify-content: center; min-height: 38px; padding: 0; }
+  .place small { font-size: min(0.7rem, 3.1vw); }
+  h2 { min-height: calc(2lh + 6px); padding: 6px 6px 0; font-size: min(1rem, 4.3vw); line-height: 1.05; }
   .needs { padding: 2px 6px 0; font-size: 0.8rem; line-height: 1.2; }
   .plight { min-height: 3lh; }
   .need strong { display: block; margin-top: 2px; padding-inline: 0; font-size: 1rem; text-align: center; }
@@ -137,7 +137,7 @@ h2 { padding: 9px 12px 2px; color: var(--deep); font-size: 1.25rem; }
   .things { grid-template-columns: minmax(0, 1fr); gap: 5px; padding: 4px 3px 6px; }
   .thing { grid-template-columns: 26px minmax(0, 1fr); column-gap: 0; padding-inline: 2px 0; }
   .thing :global(svg) { width: 26px; height: 32px; }
-  .noun { font-size: 0.8rem; }
+  .noun { font-size: min(0.8rem, 3.5vw); }
   .qualities { font-size: 0.65rem; }
   .quality { padding-inline: 1.5px; }
   .latest { display: none; }
