@@ -58,3 +58,11 @@ test "a finished braid shows every lock and charm, in order and in its strand's 
     expect tab.attribute(css(charm), "transform") == "translate({x} {219 + 30 * i})"
   }
 }
+
+test "the end of the braid stays in view while a tale is read in a short window" {
+  tab = open_saved(:monday, well_played(:monday).carried())
+  tab.resize(1100, 620)
+  tab.scroll_by(css("#passage-0"), 0.0, 400.0)
+  bow = tab.bounding_box(css(".bow"))
+  expect bow.y + bow.height <= 620.0
+}
