@@ -66,3 +66,21 @@ test "the end of the braid stays in view while a tale is read in a short window"
   bow = tab.bounding_box(css(".bow"))
   expect bow.y + bow.height <= 620.0
 }
+
+test "the whole braid fits in a window of any shape" {
+  set_time_limit(120s)
+  tab = open_saved(:monday, well_played(:monday).carried())
+  for width in [320, 719, 720, 1149, 1150, 1920] {
+    for height in [320, 620, 1080] {
+      tab.resize(width, height)
+      picture = tab.bounding_box(css(".picture"))
+
+      // It sticks 10 pixels below the top.
+      expect picture.height <= F64(height - 10)
+      for charm in tab.bounding_boxes(css(".charm circle.ribbon, .bow")) {
+        expect picture.x <= charm.x and charm.x + charm.width <= picture.x + picture.width
+        expect picture.y <= charm.y and charm.y + charm.height <= picture.y + picture.height
+      }
+    }
+  }
+}
