@@ -64,7 +64,7 @@ h1, h2, p { margin: 0; }
 
 /* In a narrower window, the picture is cropped to the braid and its charms. */
 @media (width < 1150px) {
-  .kitchen { grid-template-columns: 15vw minmax(0, 1fr); gap: 12px; }
+  .kitchen { grid-template-columns: min((100vh - 20px) * 166 / 750, 15vw) minmax(0, 1fr); gap: 12px; }
   .stool > svg { aspect-ratio: 166 / 750; }
   .telling { display: contents; }
   .telling > * { grid-column: 2; }
@@ -74,7 +74,7 @@ h1, h2, p { margin: 0; }
 @media (width < 720px) {
   .page { padding: 8px 10px 16px; }
   .masthead h1 { font-size: 1.5rem; }
-  .kitchen { grid-template-columns: 20vw minmax(0, 1fr); gap: 10px; }
+  .kitchen { grid-template-columns: min((100vh - 20px) * 166 / 750, 20vw) minmax(0, 1fr); gap: 10px; }
   .telling > .tales { grid-column: 1 / -1; order: -1; }
 }
 
