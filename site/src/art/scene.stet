@@ -12,6 +12,7 @@ pub view Scene(tale: Tale, trouble: Trouble?) {
     viewBox="0 0 300 120"
     preserveAspectRatio="xMidYMid slice"
     aria-hidden="true"
+    data-tale={tale.name}
     data-trouble={trouble?.name}
   >
     match tale {

@@ -73,6 +73,7 @@ fn expect_whole_tales(tab: BrowserTab, braid: Braid) {
       expect tab.count(css("#passage-{line.crossing} [data-trouble={trouble.name}]")) == 1
     }
 
+    expect tab.count(css(".scene[data-tale={tale.name}]")) == tab.count(css(".scene"))
     expect tab.texts(css(".ending p")) == if braid.is_done() { [ending(strand)] } else { [] }
     expect tab.count(css(".ending .scene"))
       == if braid.is_done() and strand.is_happy() { 1 } else { 0 }

@@ -22,6 +22,7 @@ fn expect_cards(tab: BrowserTab, braid: Braid) {
     expect tab.count(css("{card} .thing:disabled"))
       == if strand.tale == braid.middle.tale { strand.things.size } else { 0 }
     expect tab.texts(css("{card} .need, {card} .later")).join(", ") == needs_of(strand)
+    expect tab.attribute(css("{card} .scene"), "data-tale") == strand.tale.name
     expect tab.attribute(css("{card} .scene"), "data-trouble") == strand.troubles.first()?.name
   }
 
