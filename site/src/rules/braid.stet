@@ -1,6 +1,7 @@
 // The braid, which is all that there is to know about one morning's game.
 import ./cast { Quality, Tale, Thing }
 import ./mornings { Morning }
+import ./moves { carry_one_more, is_playable, middle_after, playable_from_the_start, whereabouts }
 import ./story { Line, goes_on }
 import ./strand { Strand }
 
@@ -32,6 +33,16 @@ pub type Braid {
   claim @left.plot == @morning.plot() and @middle.plot == @left.plot and @right.plot == @left.plot
   // The player is never stuck, as both outer strands have something to carry.
   claim not @left.things.is_empty() and not @right.things.is_empty()
+  // What was carried says where everything is, so it's all that's needed to braid this again.
+  claim is_playable(@morning, cargo(@crossings))
+  claim @middle.tale == middle_after(@morning, cargo(@crossings))
+  claim every thing: Thing {
+    place = whereabouts(@morning, cargo(@crossings), thing)
+    @left.things.has(thing) == (place == @left.tale)
+      and @middle.things.has(thing) == (place == @middle.tale)
+  }
+
+pub spec fn cargo(crossings: [Crossing]) -> [Thing] { crossings.map(crossing => crossing.thing) }
 
 pub fn Braid.new(morning: Morning) -> Braid {
   claim result.morning == morning and result.crossings.is_empty()
@@ -50,9 +61,15 @@ pub fn Braid.new(morning: Morning) -> Braid {
 // Returns none if one of the things couldn't have been carried when its turn came.
 pub fn Braid.replay(morning: Morning, carried: [Thing]) -> Braid? {
   claim if result is some(made) { made.morning == morning and made.carried() == carried }
+  claim (result is not none) == is_playable(morning, carried)
 
   var braid = Braid(morning)
-  for thing in carried {
+  for i, thing in carried {
+    invariant braid.morning == morning and cargo(braid.crossings) == carried[..i]
+
+    proof carry_one_more(morning, carried[..i], thing)
+    proof playable_from_the_start(morning, carried, i + 1)
+    prove carried[..i + 1] == carried[..i] + [thing]
     if not braid.cross(thing) { return none }
   }
 
@@ -68,6 +85,7 @@ pub fn Braid.strand(self, tale: Tale) -> read Strand {
 pub fn Braid.carried(self) -> List<Thing> {
   claim result.size == @crossings.size
   claim every i in 0..result.size { result[i] == @crossings[i].thing }
+  claim is_playable(@morning, result)
 
   @crossings.map(crossing => crossing.thing)
 }
@@ -167,9 +185,13 @@ pub fn Braid.cross(edit self, thing: Thing) -> Bool {
   claim @morning == old @morning
 
   if @is_done() or @middle.things.has(thing) { return false }
+  spec carried = cargo(@crossings)
+  proof carry_one_more(@morning, carried, thing)
+  prove whereabouts(@morning, carried, thing) == over
   side: Side = if @left.things.has(thing) { :left } else { :right }
   edit outer = if side == :left { @left } else { @right }
   @crossings.push(Crossing { side, thing, over: outer.tale, under: @middle.tale })
+  prove cargo(@crossings) == carried + [thing]
   outer.give(thing, @middle.tale, @crossings.size)
   @middle.receive(thing, outer.tale, @crossings.size)
   swap(edit outer, edit @middle)

@@ -1,5 +1,5 @@
 // A finished braid as text for an address, such as "monday-ladder-whale-…".
-import ./braid { Braid }
+import ./braid { Braid, cargo }
 import ./cast { Thing }
 import ./mornings { Morning }
 
@@ -21,6 +21,9 @@ pub fn encode(braid: Braid) -> Text {
 // Returns none unless the text is a whole braid that could have been played.
 pub fn decode(text: Str) -> Braid? {
   claim if result is some(opened) { spells(text, opened) and opened.crossings.size == 15 }
+  claim every sent: Braid {
+    if sent.is_done() and spells(text, sent) { result is not none }
+  }
 
   (day, some(names)) = text.cut('-') else return none
   var carried = List<Thing>()
@@ -29,7 +32,12 @@ pub fn decode(text: Str) -> Braid? {
   proof parts_join(day, '-', names)
   prove carried.size == names.parts('-').size
   prove every i in 0..carried.size { names.parts('-')[i] == carried[i].name }
-  braid = try Braid.replay(try Morning.from_name(day), carried)
+  morning = try Morning.from_name(day)
+  prove every sent: Braid {
+    if spells(text, sent) { sent.morning == morning and cargo(sent.crossings) == carried }
+  }
+
+  braid = try Braid.replay(morning, carried)
   if braid.is_done() { braid } else { none }
 }
 
@@ -41,12 +49,15 @@ proof fn names_split_again(names: [Str]) {
   if names.size > 1 { names_split_again(names[..names.size - 1]) }
 }
 
-// A link never opens another morning, or other crossings, than those that it was made from.
+// A link always opens, on the morning and the crossings that it was made from.
 pub proof fn opens_the_same_braid(braid: Braid) {
   require braid.is_done()
+  claim if encode(braid) returns text and decode(text) returns found { found is not none }
   claim if decode(encode(braid)) is some(opened) {
     opened.morning == braid.morning and opened.carried() == braid.carried()
   }
+
+  prove if encode(braid) returns text { spells(text, braid) }
 }
 
 expect decode("monday" + "-goose".repeat(15)) is not none

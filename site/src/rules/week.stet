@@ -4,6 +4,7 @@ import json { Json }
 import ./braid { Braid }
 import ./cast { Tale, Thing }
 import ./mornings { Morning }
+import ./moves { is_playable }
 
 // A prize is a heart for each happy ending, or a gold star for all three with no twists.
 pub type Prize = Int where 0 <= it <= gold_star
@@ -37,6 +38,11 @@ pub fn Week.braid(self, morning: Morning) -> Braid {
   claim result.morning == morning
   claim result.crossings.is_empty() or @days.get(morning)?.carried == result.carried()
 
+  // A braid that could have been played is never lost.
+  claim if @days.get(morning) is some(saved) and is_playable(morning, saved.carried) {
+    result.carried() == saved.carried
+  }
+
   day = @days.get(morning) else return Braid(morning)
   Braid.replay(morning, day.carried) else Braid(morning)
 }
@@ -56,6 +62,9 @@ pub fn Week.keep(edit self, braid: Braid, seen: Braid) -> Bool {
     @days.get(braid.morning)?.carried == braid.carried()
       and @best(braid.morning) == max((old self).best(braid.morning), prize_for(braid))
   }
+
+  // It comes back whole.
+  claim if result and @braid(braid.morning) returns again { again.carried() == braid.carried() }
 
   // The rest of the week stays as it was.
   claim every morning: Morning {
