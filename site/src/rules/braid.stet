@@ -67,9 +67,7 @@ pub fn Braid.replay(morning: Morning, carried: [Thing]) -> Braid? {
   for i, thing in carried {
     invariant braid.morning == morning and cargo(braid.crossings) == carried[..i]
 
-    proof carry_one_more(morning, carried[..i], thing)
     proof playable_from_the_start(morning, carried, i + 1)
-    prove carried[..i + 1] == carried[..i] + [thing]
     if not braid.cross(thing) { return none }
   }
 
