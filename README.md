@@ -13,6 +13,13 @@ It's written in Stet, whose pages are experimental. It has only been tried in Ch
     stet test           # runs the tests
     stet release        # writes the site to site/dist
 
+## Questions for the owner
+
+- **Should a hint always find the best ending?** It comes from a limited search, which fell short of an exhaustive one in 33 of 650 sampled games. On Thursday, after the sheep and the rain cloud, Grandmother sees two happy endings though a gold star can still be won. In one game she saw none where there was one. An exhaustive search would end that, but early on Friday it looks at some 50,000 braids, so it needs a lighter copy of the rules to be quick.
+- **Should each morning be saved on its own?** The week is one value. So all tabs show the same morning, two saves within milliseconds can lose one, and if any of it is unreadable, such as a prize that was edited to be out of range, the whole week starts afresh without a word. The browser keeps the unreadable text under `week.unread`. Saving by morning would confine each of those to one morning, but existing saves would have to be converted.
+- **Should there be a redo?** Undo doesn't ask, even on a finished braid. The prize stays, but the crossings have to be made again from memory.
+- **Should a picture show an interrupted trouble too?** It shows one at a time, so the farmer is drawn on the ground during the frost, even if he's still stuck in the hayloft. The words have him right. The alternative is to draw each snag over whatever it interrupts.
+
 ## Where the brief was silent
 
 - Twelve characters and objects travel. A tale's hero and its scenery never leave it.
@@ -21,6 +28,7 @@ It's written in Stet, whose pages are experimental. It has only been tried in Ch
 - A tale meets its troubles in order, and mends one as soon as it has something with the quality. If it has two, the later to arrive helps. Nothing is used up.
 - A thing marked **!** causes a new trouble the first time that it leaves home, and that has to be mended first.
 - Opening a friend's link doesn't change your own braids or prizes.
+- If another tab has changed a braid that this one still shows, a crossing, an undo or starting over is refused, and the page says so and shows the newer braid.
 
 ## What's proved
 
@@ -39,21 +47,22 @@ These proofs go beyond the events, and each has a point where it stops.
 |-|-|
 | After a tale's opening, each event is told once and in order, in the words that were written for it. So a rescue is told in the words for its real helper, and there are words for every rescue that the rules allow. Only a happy tale gets the happy ending. | That those words name the right things and places, and how they're grouped into passages. |
 | A gold star is won by just those finished braids that have three happy endings and never take the same side twice running. Any other finished braid wins a heart for each happy ending, and an unfinished one wins nothing. | The marks and the verdict that the page shows. |
-| Saving a braid keeps its crossings under its own morning, with the better of its prize and the old one. It changes no other morning. | Looking up the old prize, and the browser's storage. |
-| If a finished braid's link opens, it has the same morning and carries the same things in the same order. So does a braid that's replayed, as one is after a reload or an undo. | That every such link does open, and every replay does succeed, with the same three tales. |
+| A braid is saved just when the one that it replaces is the one that the player saw. Its crossings are kept under its own morning and come back whole, with the better of its prize and the old one. No other morning changes. | That the page passes on the braid that it showed, looking up the old prize, and the browser's storage. |
+| A finished braid's link is never refused, and opens with the same morning and the same things carried in the same order. Likewise any braid, or the beginning of one, can be replayed, as it is after a reload or an undo. | That the same three tales are then told, and the link's trip through the address bar. |
+| The plan behind a hint wins at least the prize that a fresh search would find, and at least that of the last plan if the braid has kept to it. | The search itself, and that the hint is the plan's next step. |
 | A quality is said to be wanted just when some tale is held up for want of it, and the tale that's named is one of those. | The colour that the word is given. |
 
 The page starts a braid over only after a yes, and the compiler checks that nothing is saved except by a crossing, an undo, starting over or a change of morning. Those two rely on Stet's experimental model of a page, and say nothing of which braid is saved.
 
 ## What's only tested
 
-- The sentences. A listener who is given only one strand's, from random and well played games, can tell what's in the tale, where each thing came from and went, and that each helper was there and had the quality. An interrupted trouble is always taken up again. Whether the prose reads well, and whether the drawings suit it, was judged by eye.
+- The sentences. A listener who is given only one strand's, from random and well played games, can tell what's in the tale, where each thing came from and went, and that each helper was there and had the quality. An interrupted trouble is taken up again once the snag is mended. Whether the prose reads well, and whether the drawings suit it, was judged by eye.
 - All that the page shows, since no claim covers a view. The same listener reads whole games from the reader and from the cards, and each drawn strand is followed from end to end.
 - That each morning can win a gold star, how many troubles it has, and that none comes twice.
-- What a preview foresees, and hints. Hints come from a limited search, and may miss a better ending.
-- The controls, including undo, saving, two tabs at once and narrow windows, and that a friend's link leaves your own braids and prizes alone. If two tabs save within milliseconds of each other, the later one wins.
+- What a preview foresees, and that following a hint wins what it promised.
+- The controls, including undo, saving, two tabs at once and windows from 320 pixels wide or tall, and that a friend's link leaves your own braids and prizes alone.
 
-A link or a saved braid is checked as the page runs, by braiding it again under the rules. One that couldn't have been played is set aside. A saved prize is only checked to be in range.
+A link or a saved braid is checked as the page runs, by braiding it again under the rules. One that couldn't have been played is ignored, and a saved one is then replaced at the next crossing. A saved prize is only checked to be in range.
 
 ## The code
 

@@ -84,7 +84,8 @@ fn cost(braid: Braid) -> (Int, Int, Int) {
   (-endings, Tale.all.sum(tale => braid.strand(tale).troubles.size), braid.twists())
 }
 
-// Two braids whose tales stand alike are as good as each other, however they got there.
+// She treats two braids whose tales stand alike as the same, though they may differ in the snags
+// that are still ahead, and in which side would twist.
 type Standing { tale: Tale, things: List<Thing>, troubles: List<Trouble> }
 
 fn standings(braid: Braid) -> List<Standing> {
