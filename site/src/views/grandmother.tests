@@ -1,4 +1,4 @@
-import test_tabs { css, open_tab, wait }
+import test_tabs { BrowserTab, css, open_tab, wait }
 import ../helpers { carry, neat_monday, open_saved, well_played }
 import ../rules/cast { Thing }
 import ../rules/mornings { Morning }
@@ -151,4 +151,68 @@ test "she sees the happy endings again once a hopeless braid is combed out" {
   tab.click("Comb it out")
   tab.click("Hint")
   expect tab.has_text(css(".speech"), "I can see 3 happy endings that way.")
+}
+
+fn ask(tab: BrowserTab) -> Text {
+  tab.click("Hint")
+  tab.texts(css(".speech")).join("")
+}
+
+fn follow_hints_to_the_bell(tab: BrowserTab) {
+  while tab.is_visible("Hint") {
+    tab.click("Hint")
+    tab.click(css(".hinted"))
+    wait(1s)
+  }
+}
+
+test "after Friday's octopus she sees all three happy endings, but no gold star" {
+  set_time_limit(120s)
+  tab = open_saved(:friday, [:octopus])
+  expect ["ladder", "goose", "honeypot"]
+    .map(noun => "If it were me, I’d carry the {noun}. I can see 3 happy endings that way.")
+    .has(ask(tab))
+  follow_hints_to_the_bell(tab)
+  expect tab.attribute(css("#prize-friday"), "aria-label") == "3 happy endings"
+}
+
+const gold_promise = "I can see 3 happy endings that way. The gold star can be won, too!"
+
+test "of the things that keep Thursday's gold star, she names the one that mends something" {
+  set_time_limit(120s)
+  tab = open_saved(:thursday, [:sheep, :cloud])
+  expect ask(tab) == "If it were me, I’d carry the sheep. {gold_promise}"
+  follow_hints_to_the_bell(tab)
+  expect tab.attribute(css("#prize-thursday"), "aria-label") == "a gold star"
+}
+
+test "she finds the one happy ending that's left in a muddled Friday" {
+  tab = open_saved(:friday, [:octopus, :goose, :octopus, :goose, :octopus, :star, :kettle, :sheep])
+  expect ask(tab) == "If it were me, I’d carry the kettle. I can see 1 happy ending that way."
+}
+
+test "a hopeless Monday has a gold star in it again once it's combed out" {
+  tab = open_saved(:monday, [:goose; 14])
+  expect ask(tab)
+    == "If it were me, I’d carry the lighthouse. But I can’t see a happy ending from here, unless we undo a little."
+  tab.click("Start over")
+  tab.click("Comb it out")
+  expect ["ladder", "lighthouse"]
+    .map(noun => "If it were me, I’d carry the {noun}. {gold_promise}")
+    .has(ask(tab))
+}
+
+test "asking and undoing don't change the hint that a braid gets" {
+  set_time_limit(120s)
+  tab = open_saved(:friday, [:sheep, :star, :lighthouse])
+  tab.click("Hint")
+  tab.click(css(".hinted"))
+  wait(1s)
+  first = ask(tab)
+  tab.reload()
+  expect ask(tab) == first
+  tab.click("Undo")
+  tab.click("Hint")
+  tab.click(css(".hinted"))
+  expect ask(tab) == first
 }
