@@ -7,7 +7,7 @@ import ./rules/cast { Tale, Thing }
 import ./rules/mornings { Morning }
 import ./rules/outlook { outlook }
 import ./rules/plan { Hint, next_step, plan_for }
-import ./rules/week { Week }
+import ./rules/week { Week, prize_for }
 import ./sharing
 
 // This is as long as the cards take to change places, in tale_card.css.
@@ -83,7 +83,7 @@ pub fn ask_for_hint() {
   look_afresh()
   planned = plan_for(@braid, @her_plan)
   @hint =
-    next_step(planned, @braid).map(thing => Hint { thing, happy_endings: planned.happy_endings() })
+    next_step(planned, @braid).map(thing => Hint { thing, prize: prize_for(planned) })
   @her_plan = planned
 }
 

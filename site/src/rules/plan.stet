@@ -3,11 +3,39 @@
 import ./braid { Braid, Side }
 import ./cast { Tale, Thing }
 import ./troubles { Trouble }
-import ./week { gold_star, prize_for }
+import ./week { Prize, gold_star, prize_for }
 
 const braids_kept = 60
 
-pub data Hint { thing: Thing, happy_endings: Int }
+// A thing to carry, and the prize that can be won that way.
+pub data Hint { thing: Thing, prize: Prize }
+
+pub fn hint_for(braid: Braid) -> Hint? {
+  plan = finish(braid)
+  next_step(plan, braid).map(thing => Hint { thing, prize: prize_for(plan) })
+}
+
+// A claim can't make a crossing, so these two play the braid out, and are proved to return true.
+pub fn no_finish_wins_more(braid: Braid, carried: [Thing]) -> Bool {
+  claim result
+
+  hint = hint_for(braid) else return braid.is_done()
+  var played = copy braid
+  for thing in carried { _ = played.cross(thing) }
+  prize_for(played) <= hint.prize
+}
+
+pub fn following_hints_wins_the_promise(braid: Braid) -> Bool {
+  claim result
+
+  first = hint_for(braid) else return braid.is_done()
+  var played = copy braid
+  while hint_for(played) is some(hint) {
+    if hint.prize != first.prize or not played.cross(hint.thing) { return false }
+  }
+
+  played.is_done() and prize_for(played) == first.prize
+}
 
 // Returns the braid with all of its crossings made. She adds twists only for more happy endings.
 pub fn finish(braid: Braid) -> Braid {

@@ -64,9 +64,9 @@ pub fn musing(outlook: Outlook) -> Text {
 
 pub fn advice(hint: Hint) -> Text {
   choice = "If it were me, I’d carry the {hint.thing.noun}."
-  if hint.happy_endings == 0 {
+  if hint.prize == 0 {
     return "{choice} But I can’t see a happy ending from here, unless we undo a little."
   }
 
-  "{choice} I can see {hint.happy_endings.with_noun("happy ending", "happy endings")} that way."
+  "{choice} I can see {min(hint.prize, 3).with_noun("happy ending", "happy endings")} that way."
 }
