@@ -13,7 +13,7 @@ pub type Strand {
   pub readonly troubles: List<Trouble>,
   pub readonly lines: List<Line> = [],
   // The snags that could still happen.
-  snags: List<Trouble>,
+  pub readonly snags: List<Trouble>,
   // The troubles that have begun. There are several when a snag has interrupted another.
   begun: Set<Trouble> = Set(),
 }
