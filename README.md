@@ -13,9 +13,12 @@ It's written in Stet, whose pages are experimental. It has only been tried in Ch
     stet test           # runs the tests
     stet release        # writes the site to site/dist
 
+## Rules that the owner has settled
+
+- **A hint is exact.** Grandmother promises the best prize that any way of finishing the braid can win, with or without twists, and says so if that's the gold star. She can't see a happy ending only when there is none. She names a thing after which that prize can still be won: one that makes no twist if she can, and of those, one that mends a trouble in the middle tale at once if she can. Any further tie goes to the first in cast.stet. The same morning and crossings always get the same hint, within two seconds.
+
 ## Questions for the owner
 
-- **Should a hint always find the best ending?** It comes from a limited search, which fell short of an exhaustive one in 33 of 650 sampled games. On Thursday, after the sheep and the rain cloud, Grandmother sees two happy endings though a gold star can still be won. In one game she saw none where there was one. An exhaustive search would end that, but early on Friday it looks at some 50,000 braids, so it needs a lighter copy of the rules to be quick.
 - **Should each morning be saved on its own?** The week is one value. So all tabs show the same morning, two saves within milliseconds can lose one, and if any of it is unreadable, such as a prize that was edited to be out of range, the whole week starts afresh without a word. The browser keeps the unreadable text under `week.unread`. Saving by morning would confine each of those to one morning, but existing saves would have to be converted.
 - **Should there be a redo?** Undo doesn't ask, even on a finished braid. The prize stays, but the crossings have to be made again from memory.
 - **Should a picture show an interrupted trouble too?** It shows one at a time, so the farmer is drawn on the ground during the frost, even if he's still stuck in the hayloft. The words have him right. The alternative is to draw each snag over whatever it interrupts.
@@ -49,7 +52,6 @@ These proofs go beyond the events, and each has a point where it stops.
 | A gold star is won by just those finished braids that have three happy endings and never take the same side twice running. Any other finished braid wins a heart for each happy ending, and an unfinished one wins nothing. | The marks and the verdict that the page shows. |
 | A braid is saved just when the one that it replaces is the one that the player saw. Its crossings are kept under its own morning and come back whole, with the better of its prize and the old one. No other morning changes. | That the page passes on the braid that it showed, looking up the old prize, and the browser's storage. |
 | A finished braid's link is never refused, and opens with the same morning and the same things carried in the same order. Likewise any braid, or the beginning of one, can be replayed, as it is after a reload or an undo. | That the same three tales are then told, and the link's trip through the address bar. |
-| The plan behind a hint wins at least the prize that a fresh search would find, and at least that of the last plan if the braid has kept to it. | The search itself, and that the hint is the plan's next step. |
 | A quality is said to be wanted just when some tale is held up for want of it, and the tale that's named is one of those. | The colour that the word is given. |
 
 The page starts a braid over only after a yes, and the compiler checks that nothing is saved except by a crossing, an undo, starting over or a change of morning. Those two rely on Stet's experimental model of a page, and say nothing of which braid is saved.

@@ -6,8 +6,8 @@ import ./rules/braid { Braid, Crossing }
 import ./rules/cast { Tale, Thing }
 import ./rules/mornings { Morning }
 import ./rules/outlook { outlook }
-import ./rules/plan { Hint, next_step, plan_for }
-import ./rules/week { Week, prize_for }
+import ./rules/plan { Hint, hint_for }
+import ./rules/week { Week }
 import ./sharing
 
 // This is as long as the cards take to change places, in tale_card.css.
@@ -21,8 +21,6 @@ pub live braid = sharing.visitor else @progress.braid(@progress.today)
 // The thing that has the pointer or the focus.
 var considered: Thing? = none
 
-// The finished braid that Grandmother's last hint was leading to.
-var her_plan: Braid? = none
 pub var hint: Hint? = none
 
 // The strand that was picked to read, and the crossing that's pointed out in it.
@@ -81,10 +79,7 @@ fn start_over(seen: Braid) {
 
 pub fn ask_for_hint() {
   look_afresh()
-  planned = plan_for(@braid, @her_plan)
-  @hint =
-    next_step(planned, @braid).map(thing => Hint { thing, prize: prize_for(planned) })
-  @her_plan = planned
+  @hint = hint_for(@braid)
 }
 
 pub fn go_to(morning: Morning) {

@@ -216,3 +216,9 @@ test "asking and undoing don't change the hint that a braid gets" {
   tab.click(css(".hinted"))
   expect ask(tab) == first
 }
+
+test "the hardest hint of the week is right too" {
+  set_time_limit(120s)
+  tab = open_saved(:friday, [:lighthouse, :star])
+  expect ask(tab).ends_with("I can see 2 happy endings that way.")
+}

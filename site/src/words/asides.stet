@@ -2,6 +2,7 @@
 import ../rules/braid { Braid, braid_length }
 import ../rules/outlook { Outlook }
 import ../rules/plan { Hint }
+import ../rules/week { gold_star }
 import ./plights { plight }
 
 // There's one for each crossing that's still to come, and the first few teach the game.
@@ -63,10 +64,13 @@ pub fn musing(outlook: Outlook) -> Text {
 }
 
 pub fn advice(hint: Hint) -> Text {
-  choice = "If it were me, I’d carry the {hint.thing.noun}."
-  if hint.prize == 0 {
-    return "{choice} But I can’t see a happy ending from here, unless we undo a little."
+  outcome: Text = if hint.prize == gold_star {
+    "I can see 3 happy endings that way. The gold star can be won, too!"
+  } else if hint.prize > 0 {
+    "I can see {hint.prize.with_noun("happy ending", "happy endings")} that way."
+  } else {
+    "But I can’t see a happy ending from here, unless we undo a little."
   }
 
-  "{choice} I can see {min(hint.prize, 3).with_noun("happy ending", "happy endings")} that way."
+  "If it were me, I’d carry the {hint.thing.noun}. {outcome}"
 }
