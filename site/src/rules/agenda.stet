@@ -41,3 +41,12 @@ pub spec fn is_in_order(tale: Tale, plot: [Trouble], lines: [Line]) -> Bool {
     else => true
   }
 }
+
+// The troubles that are left once the things have mended all that they can, in order.
+pub spec fn unmended(troubles: [Trouble], things: [Thing]) -> [Trouble] {
+  decreases troubles.size
+
+  trouble = troubles.first() else return troubles
+  if not things.any(thing => thing.has(trouble.need)) { return troubles }
+  unmended(troubles.filter(other => other != trouble), things)
+}

@@ -178,6 +178,12 @@ pub fn Braid.cross(edit self, thing: Thing) -> Bool {
     goes_on((old self).strand(under).lines + [arrival], @strand(under).lines, crossing)
   }
 
+  // Each of the two mends what it can, and the one that was left may meet a snag first.
+  claim if result {
+    @middle.fares_without(thing, if was_left { old @left } else { old @right })
+      and (if was_left { @left } else { @right }).fares_on_from(old @middle)
+  }
+
   // The third strand stays just as it was, and so does the morning.
   claim if was_left { identical(@right, old @right) } else { identical(@left, old @left) }
   claim @morning == old @morning

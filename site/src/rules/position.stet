@@ -1,19 +1,29 @@
 // A lighter copy of the rules, for looking ahead. It leaves out all that has been told, so it's
 // quick to copy, and braids that have the same future have the same position.
+import ./agenda { unmended }
 import ./braid { Braid, Side, braid_length }
 import ./cast { Quality, Thing }
 import ./strand { Strand }
 import ./troubles { Trouble }
-import ./week { Prize, gold_star }
+import ./week { Prize, gold_star, prize_for }
 
 // A set of things, with a bit for each.
-type Things = u16
+type Things = u16 where it < 4096
 
 fn bit(thing: Thing) -> Things { u16(1) << Int(thing) }
 
+fn includes(set: Things, thing: Thing) -> Bool { (set & bit(thing)) != 0 }
+
 fn set_of(things: [Thing]) -> Things {
+  claim every thing: Thing { includes(result, thing) == things.has(thing) }
+
   var set: Things = 0
-  for thing in things { set |= bit(thing) }
+  for i, thing in things {
+    invariant every other: Thing { includes(set, other) == things[..i].has(other) }
+
+    set |= bit(thing)
+  }
+
   set
 }
 
@@ -28,11 +38,19 @@ fn standing_of(strand: Strand) -> Standing {
   Standing { things: set_of(strand.things), troubles: strand.troubles, snags: strand.snags }
 }
 
-pub fn Standing.has(self, thing: Thing) -> Bool { (@things & bit(thing)) != 0 }
+pub fn Standing.has(self, thing: Thing) -> Bool { includes(@things, thing) }
 
-pub fn Standing.can_meet(self, need: Quality) -> Bool { (@things & helpers[Int(need)]) != 0 }
+pub fn Standing.can_meet(self, need: Quality) -> Bool {
+  claim result == any thing: Thing { @has(thing) and thing.has(need) }
 
-fn Standing.without(self, thing: Thing) -> Standing {
+  (@things & helpers[Int(need)]) != 0
+}
+
+spec fn Standing.company(self) -> [Thing] { Thing.all.filter(thing => @has(thing)) }
+
+pub fn Standing.without(self, thing: Thing) -> Standing {
+  claim every other: Thing { result.has(other) == (other != thing and @has(other)) }
+
   var next = Standing { ..self, things: @things & ~bit(thing) }
   if @snags.first_where(snag => snag.cause == thing) is some(snag) {
     next.snags.retain(other => other != snag)
@@ -43,14 +61,23 @@ fn Standing.without(self, thing: Thing) -> Standing {
   next
 }
 
-fn Standing.joined_by(self, thing: Thing) -> Standing {
+pub fn Standing.joined_by(self, thing: Thing) -> Standing {
+  claim every other: Thing { result.has(other) == (other == thing or @has(other)) }
+
   var next = Standing { ..self, things: @things | bit(thing) }
   next.mend()
   next
 }
 
 fn Standing.mend(edit self) {
+  claim @things == old @things and @snags == old @snags
+  claim @troubles == unmended(old @troubles, @company())
+  claim terminates
+
   while @troubles.first() is some(trouble) and @can_meet(trouble.need) {
+    invariant unmended(@troubles, @company()) == unmended(old @troubles, @company())
+    decreases @troubles.size
+
     @troubles.retain(other => other != trouble)
   }
 }
@@ -68,6 +95,12 @@ pub data Position {
 }
 
 pub fn position_of(braid: Braid) -> Position {
+  claim every thing: Thing {
+    result.can_carry(thing) == (not braid.is_done() and not braid.middle.things.has(thing))
+  }
+
+  claim if braid.is_done() { result.prize() == prize_for(braid) }
+
   Position {
     left: standing_of(braid.left),
     middle: standing_of(braid.middle),
@@ -116,4 +149,60 @@ pub fn Position.prize(self) -> Prize {
   happy =
     [@left.troubles.size, @middle.troubles.size, @right.troubles.size].count(size => size == 0)
   if happy == 3 and @neatness != :twisted { gold_star } else { happy }
+}
+
+// Makes a crossing on the real braid, to prove that this copy of the rules agrees with it.
+pub fn cross_in_step(edit braid: Braid, thing: Thing) -> Bool {
+  claim result == position_of(old braid).can_carry(thing)
+  claim position_of(braid)
+    == if result { position_of(old braid).after(thing) } else { position_of(old braid) }
+
+  spec before = braid
+  if not braid.cross(thing) { return false }
+  spec was_left = before.left.things.has(thing)
+  proof gives_alike(if was_left { before.left } else { before.right }, braid.middle, thing)
+  proof receives_alike(before.middle, if was_left { braid.left } else { braid.right }, thing)
+  true
+}
+
+proof fn gives_alike(before: Strand, after: Strand, thing: Thing) {
+  require after.fares_without(thing, before)
+  require every other: Thing {
+    after.things.has(other) == (other != thing and before.things.has(other))
+  }
+
+  claim standing_of(after) == standing_of(before).without(thing)
+
+  same_set(set_of(after.things), set_of(before.things) & ~bit(thing))
+  mends_alike(before.troubles, after.things, standing_of(after).company())
+  if before.snags.first_where(snag => snag.cause == thing) is some(snag) {
+    mends_alike([snag] + before.troubles, after.things, standing_of(after).company())
+  }
+}
+
+proof fn receives_alike(before: Strand, after: Strand, thing: Thing) {
+  require after.fares_on_from(before)
+  require every other: Thing {
+    after.things.has(other) == (other == thing or before.things.has(other))
+  }
+
+  claim standing_of(after) == standing_of(before).joined_by(thing)
+
+  same_set(set_of(after.things), set_of(before.things) | bit(thing))
+  mends_alike(before.troubles, after.things, standing_of(after).company())
+}
+
+proof fn same_set(one: Things, other: Things) {
+  require every thing: Thing { includes(one, thing) == includes(other, thing) }
+  claim one == other
+}
+
+proof fn mends_alike(troubles: [Trouble], things: [Thing], others: [Thing]) {
+  require every thing: Thing { things.has(thing) == others.has(thing) }
+  claim unmended(troubles, things) == unmended(troubles, others)
+  decreases troubles.size
+
+  if troubles.first() is some(trouble) {
+    mends_alike(troubles.filter(other => other != trouble), things, others)
+  }
 }

@@ -1,5 +1,5 @@
 // One tale as it stands: who is in it, what's wrong, and all that Grandmother has told of it.
-import ./agenda { agenda, chapters, is_in_order, snag_ahead }
+import ./agenda { agenda, chapters, is_in_order, snag_ahead, unmended }
 import ./cast { Tale, Thing }
 import ./story { Event, Line, company, goes_on, is_coherent, is_open, is_present, was_mended }
 import ./troubles { Trouble }
@@ -80,6 +80,18 @@ pub fn Strand.snag_for(self, thing: Thing) -> Trouble? {
   @snags.first_where(snag => snag.cause == thing)
 }
 
+// Whether this has the troubles that `before` had, less those that its things have now mended.
+pub spec fn Strand.fares_on_from(self, before: Strand) -> Bool {
+  @snags == before.snags and @troubles == unmended(before.troubles, @things)
+}
+
+// The same when a thing has left, whose snag then comes first.
+pub spec fn Strand.fares_without(self, thing: Thing, before: Strand) -> Bool {
+  snag = before.snags.first_where(snag => snag.cause == thing) else return @fares_on_from(before)
+  @snags == before.snags.filter(other => other != snag)
+    and @troubles == unmended([snag] + before.troubles, @things)
+}
+
 pub fn Strand.give(edit self, thing: Thing, to: Tale, crossing: Int) {
   proved require @things.has(thing)
   claim @tale == old @tale and @is_told_out()
@@ -89,6 +101,7 @@ pub fn Strand.give(edit self, thing: Thing, to: Tale, crossing: Int) {
 
   claim goes_on(old @lines + [Line { crossing, event: :departs(thing, to) }], @lines, crossing)
   claim @plot == old @plot
+  claim @fares_without(thing, old self)
 
   if @snag_for(thing) is some(snag) {
     @snags.retain(other => other != snag)
@@ -106,6 +119,7 @@ pub fn Strand.receive(edit self, thing: Thing, from: Tale, crossing: Int) {
   claim @things == old @things + [thing]
   claim goes_on(old @lines + [Line { crossing, event: :arrives(thing, from) }], @lines, crossing)
   claim @plot == old @plot
+  claim @fares_on_from(old self)
 
   @things.push(thing)
   @lines.push(Line { crossing, event: :arrives(thing, from) })
@@ -117,9 +131,12 @@ fn Strand.tell_on(edit self, crossing: Int) {
   claim @tale == old @tale and @things == old @things and @is_told_out()
   claim goes_on(old @lines, @lines, crossing)
   claim @plot == old @plot
+  claim @fares_on_from(old self)
 
   var has_mended = false
   while @troubles.first() is some(trouble) {
+    invariant unmended(@troubles, @things) == unmended(old @troubles, @things)
+
     // Either line that may be added here follows from those before it.
     prove trouble.tale == @tale and @begun.has(trouble) == is_open(@lines, trouble)
     if not @begun.has(trouble) {
