@@ -15,6 +15,8 @@ pub fn Morning.next(self) -> Morning? { Morning.all.get(Int(self) + 1) }
 
 // Lists the farm's troubles in order, then the Moon's, then the sea's, and then the snags.
 pub fn Morning.plot(self) -> List<Trouble> {
+  claim result.size <= Trouble.all.size
+
   parts: List<List<Trouble>> = match self {
     :monday => [
       [:drought, :crows, :gloom, :sulk],

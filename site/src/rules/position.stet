@@ -33,6 +33,7 @@ const helpers: List<Things> =
 
 // What's left of a Strand.
 pub data Standing { things: Things, troubles: List<Trouble>, snags: List<Trouble> }
+  where troubles.size + snags.size <= Trouble.all.size
 
 fn standing_of(strand: Strand) -> Standing {
   Standing { things: set_of(strand.things), troubles: strand.troubles, snags: strand.snags }
@@ -50,6 +51,9 @@ spec fn Standing.company(self) -> [Thing] { Thing.all.filter(thing => @has(thing
 
 pub fn Standing.without(self, thing: Thing) -> Standing {
   claim every other: Thing { result.has(other) == (other != thing and @has(other)) }
+  claim every trouble in @troubles {
+    result.troubles.has(trouble) or result.can_meet(trouble.need)
+  }
 
   var next = Standing { ..self, things: @things & ~bit(thing) }
   if @snags.first_where(snag => snag.cause == thing) is some(snag) {
@@ -63,6 +67,9 @@ pub fn Standing.without(self, thing: Thing) -> Standing {
 
 pub fn Standing.joined_by(self, thing: Thing) -> Standing {
   claim every other: Thing { result.has(other) == (other == thing or @has(other)) }
+  claim every trouble in @troubles {
+    result.troubles.has(trouble) or result.can_meet(trouble.need)
+  }
 
   var next = Standing { ..self, things: @things | bit(thing) }
   next.mend()
@@ -72,10 +79,13 @@ pub fn Standing.joined_by(self, thing: Thing) -> Standing {
 fn Standing.mend(edit self) {
   claim @things == old @things and @snags == old @snags
   claim @troubles == unmended(old @troubles, @company())
+  claim every trouble in old @troubles { @troubles.has(trouble) or @can_meet(trouble.need) }
   claim terminates
+  claim never panics
 
   while @troubles.first() is some(trouble) and @can_meet(trouble.need) {
     invariant unmended(@troubles, @company()) == unmended(old @troubles, @company())
+    invariant every other in old @troubles { @troubles.has(other) or @can_meet(other.need) }
     decreases @troubles.size
 
     @troubles.retain(other => other != trouble)
@@ -100,6 +110,7 @@ pub fn position_of(braid: Braid) -> Position {
   }
 
   claim if braid.is_done() { result.prize() == prize_for(braid) }
+  claim never panics
 
   Position {
     left: standing_of(braid.left),
@@ -116,6 +127,9 @@ pub fn Position.can_carry(self, thing: Thing) -> Bool {
 
 pub fn Position.after(self, thing: Thing) -> Position {
   require @can_carry(thing)
+  claim result.crossings_left == @crossings_left - 1
+  claim never panics
+  claim terminates
 
   side: Side = if @left.has(thing) { :left } else { :right }
   crossings_left = @crossings_left - 1
@@ -151,6 +165,15 @@ pub fn Position.prize(self) -> Prize {
   if happy == 3 and @neatness != :twisted { gold_star } else { happy }
 }
 
+// Whether some way of finishing wins the prize, or a better one.
+pub spec fn Position.can_win(self, prize: Int) -> Bool {
+  decreases @crossings_left
+
+  if prize <= 0 { return true }
+  if @crossings_left == 0 { return @prize() >= prize }
+  any thing: Thing { @can_carry(thing) and @after(thing).can_win(prize) }
+}
+
 // Makes a crossing on the real braid, to prove that this copy of the rules agrees with it.
 pub fn cross_in_step(edit braid: Braid, thing: Thing) -> Bool {
   claim result == position_of(old braid).can_carry(thing)
@@ -166,6 +189,7 @@ pub fn cross_in_step(edit braid: Braid, thing: Thing) -> Bool {
 }
 
 proof fn gives_alike(before: Strand, after: Strand, thing: Thing) {
+  require before.plot.size <= Trouble.all.size and after.plot == before.plot
   require after.fares_without(thing, before)
   require every other: Thing {
     after.things.has(other) == (other != thing and before.things.has(other))
@@ -181,6 +205,7 @@ proof fn gives_alike(before: Strand, after: Strand, thing: Thing) {
 }
 
 proof fn receives_alike(before: Strand, after: Strand, thing: Thing) {
+  require before.plot.size <= Trouble.all.size and after.plot == before.plot
   require after.fares_on_from(before)
   require every other: Thing {
     after.things.has(other) == (other == thing or before.things.has(other))

@@ -2,38 +2,82 @@
 // crossing brings just one, so this shows early on that a prize is out of reach.
 import ./cast { Quality, Thing }
 import ./position { Position, Standing }
+import ./troubles { Trouble }
 import ./week { Prize, gold_star }
 
 // A set of qualities, with a bit for each.
-type Needs = u16 where it < 8192
+type Needs = u16 where it < set_count
+const set_count = 8192
 
 fn bit(quality: Quality) -> Needs { u16(1) << Int(quality) }
 
-fn unmet_by(needs: Needs, thing: Thing) -> Needs { needs & ~(bit(thing.first) | bit(thing.second)) }
+fn includes(needs: Needs, quality: Quality) -> Bool { (needs & bit(quality)) != 0 }
 
-// For each set of needs, the fewest things that meet them all.
-const fewest_helpers: List<u8> = count_helpers()
+fn unmet_by(needs: Needs, thing: Thing) -> Needs {
+  claim every quality: Quality {
+    includes(result, quality) == (includes(needs, quality) and not thing.has(quality))
+  }
 
-fn count_helpers() -> List<u8> {
-  var fewest: List<u8> = [0]
-  for needs in Needs(1)..8192 {
+  needs & ~(bit(thing.first) | bit(thing.second))
+}
+
+// For each set of needs, the fewest things that meet them all. The build checks the `where`, which
+// is all that the proofs take from the table.
+type HelperCounts = [u8; set_count] where are_sound(it)
+const fewest_helpers: HelperCounts = count_helpers()
+
+fn count_helpers() -> HelperCounts {
+  var fewest = [u8(0); set_count]
+  for needs in Needs(1)..set_count {
     smaller = Thing.all.map(thing => unmet_by(needs, thing)).filter(left => left != needs)
-    fewest.push(1 + (smaller.map(left => fewest[left]).min() else panic("nothing can help")))
+    fewest[needs] = 1 + (smaller.map(left => fewest[left]).min() else panic("nothing can help"))
   }
 
   fewest
 }
 
+fn are_sound(fewest: [u8; set_count]) -> Bool {
+  claim if result {
+    fewest[0] == 0 and every needs: Needs { is_row_sound(fewest, needs) }
+  }
+
+  for needs in Needs(0)..set_count {
+    if not is_row_sound(fewest, needs) { return false }
+  }
+
+  fewest[0] == 0
+}
+
+// One thing saves at most one helper, and one need fewer never takes more.
+fn is_row_sound(fewest: [u8; set_count], needs: Needs) -> Bool {
+  Thing.all.all(thing => fewest[needs] <= Int(fewest[unmet_by(needs, thing)]) + 1)
+    and Quality.all.all(quality => fewest[needs & ~bit(quality)] <= fewest[needs])
+}
+
+spec fn lacks(standing: Standing, troubles: [Trouble], quality: Quality) -> Bool {
+  not standing.can_meet(quality) and any trouble in troubles { trouble.need == quality }
+}
+
 fn lacking(standing: Standing) -> Needs {
+  claim every quality: Quality {
+    includes(result, quality) == lacks(standing, standing.troubles, quality)
+  }
+
+  claim if standing.troubles.is_empty() { result == 0 }
+
   var needs: Needs = 0
-  for trouble in standing.troubles {
+  for i, trouble in standing.troubles {
+    invariant every quality: Quality {
+      includes(needs, quality) == lacks(standing, standing.troubles[..i], quality)
+    }
+
     if not standing.can_meet(trouble.need) { needs |= bit(trouble.need) }
   }
 
   needs
 }
 
-fn shortfall(standing: Standing) -> u8 { fewest_helpers[lacking(standing)] }
+fn shortfall(standing: Standing) -> Int { fewest_helpers[lacking(standing)] }
 
 // If this is true, the prize can't be won. If it's false, it still may not be.
 pub fn is_out_of_reach(position: Position, prize: Prize) -> Bool {
@@ -48,4 +92,80 @@ pub fn is_out_of_reach(position: Position, prize: Prize) -> Bool {
   }
 
   crossings_needed > position.crossings_left
+}
+
+pub proof fn out_of_reach_is_lost(position: Position, prize: Prize) {
+  require is_out_of_reach(position, prize)
+  claim not position.can_win(prize)
+  decreases position.crossings_left
+
+  happy_lacks_nothing(position.left)
+  happy_lacks_nothing(position.middle)
+  happy_lacks_nothing(position.right)
+  prove every thing: Thing {
+    if position.can_carry(thing) { not position.after(thing).can_win(prize) }
+  } by {
+    giving_never_helps(position.left, thing)
+    giving_never_helps(position.right, thing)
+    receiving_helps_by_one(position.middle, thing)
+    prove is_out_of_reach(position.after(thing), prize)
+    out_of_reach_is_lost(position.after(thing), prize)
+  }
+
+  prove prize > 0
+  prove if position.crossings_left == 0 { position.prize() < prize }
+}
+
+proof fn happy_lacks_nothing(standing: Standing) {
+  claim if standing.troubles.is_empty() { shortfall(standing) == 0 }
+
+  prove are_sound(fewest_helpers)
+}
+
+proof fn giving_never_helps(standing: Standing, thing: Thing) {
+  claim shortfall(standing.without(thing)) >= shortfall(standing)
+
+  fewer_needs_take_no_more(lacking(standing), lacking(standing.without(thing)))
+}
+
+proof fn receiving_helps_by_one(standing: Standing, thing: Thing) {
+  claim shortfall(standing.joined_by(thing)) >= shortfall(standing) - 1
+
+  row_is_sound(lacking(standing))
+  prove every quality: Quality {
+    if standing.joined_by(thing).can_meet(quality) {
+      standing.can_meet(quality) or thing.has(quality)
+    }
+  }
+
+  prove every quality: Quality {
+    if lacks(standing, standing.troubles, quality) and not thing.has(quality) {
+      lacks(standing.joined_by(thing), standing.joined_by(thing).troubles, quality)
+    }
+  }
+
+  fewer_needs_take_no_more(unmet_by(lacking(standing), thing), lacking(standing.joined_by(thing)))
+}
+
+proof fn row_is_sound(needs: Needs) {
+  claim is_row_sound(fewest_helpers, needs)
+
+  prove are_sound(fewest_helpers)
+}
+
+proof fn fewer_needs_take_no_more(fewer: Needs, more: Needs) {
+  require every quality: Quality {
+    if includes(fewer, quality) { includes(more, quality) }
+  }
+
+  claim fewest_helpers[fewer] <= fewest_helpers[more]
+  decreases more
+
+  if Quality.all.first_where(quality => includes(more, quality) and not includes(fewer, quality))
+      is some(extra) {
+    row_is_sound(more)
+    fewer_needs_take_no_more(fewer, more & ~bit(extra))
+  } else {
+    prove fewer == more
+  }
 }

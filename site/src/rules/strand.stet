@@ -29,6 +29,7 @@ pub type Strand {
   claim every trouble in @begun { @troubles.has(trouble) }
   claim every trouble in @troubles { trouble.tale == @tale }
   claim every snag in @snags { snag.tale == @tale }
+  claim @troubles.size + @snags.size <= @plot.size
   // Troubles come in the plot's order, and a snag comes the first time that its cause leaves.
   claim @troubles == agenda(@tale, @plot, @lines)
   claim is_in_order(@tale, @plot, @lines)
