@@ -15,7 +15,7 @@ It's written in Stet, whose pages are experimental. It has only been tried in Ch
 
 ## Rules that the owner has settled
 
-- **A hint is exact.** Grandmother promises the best prize that any way of finishing the braid can win, with or without twists, and says so if that's the gold star. She can't see a happy ending only when there is none. She names a thing after which that prize can still be won: one that makes no twist if she can, and of those, one that mends a trouble in the middle tale at once if she can. Any further tie goes to the first in cast.stet. The same morning and crossings always get the same hint, within two seconds.
+- **A hint is exact.** Grandmother promises the best prize that any way of finishing the braid can win, with or without twists, and says so if that's the gold star. She can't see a happy ending only when there is none. She names a thing after which that prize can still be won: one that makes no twist if she can, and of those, one that mends a trouble in the middle tale at once if she can. Any further tie goes to the first on the cards, from the left. The same morning and crossings always get the same hint, within two seconds.
 
 ## Questions for the owner
 

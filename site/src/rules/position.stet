@@ -109,6 +109,7 @@ pub fn position_of(braid: Braid) -> Position {
     result.can_carry(thing) == (not braid.is_done() and not braid.middle.things.has(thing))
   }
 
+  claim (result.crossings_left == 0) == braid.is_done()
   claim if braid.is_done() { result.prize() == prize_for(braid) }
   claim never panics
 
