@@ -42,7 +42,6 @@ pub fn hint_for(braid: Braid) -> Hint? {
 
     var dead_ends = Set<Position>()
     for i, thing in choices {
-      invariant every lost in dead_ends { not lost.can_win(prize) }
       invariant every j in 0..i { not keeps(position, choices[j], prize) }
 
       if search(position.after(thing), prize, edit dead_ends) { return Hint { thing, prize } }
@@ -79,7 +78,6 @@ fn search(take position: Position, prize: Prize, edit dead_ends: Set<Position>) 
   if position.crossings_left == 0 { return position.prize() >= prize }
   if is_out_of_reach(position, prize) or dead_ends.has(position) { return false }
   for i, thing in Thing.all {
-    invariant every lost in dead_ends { not lost.can_win(prize) }
     invariant every j in 0..i { not keeps(position, Thing.all[j], prize) }
 
     if position.can_carry(thing) and search(position.after(thing), prize, edit dead_ends) {

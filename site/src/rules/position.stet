@@ -18,12 +18,7 @@ fn set_of(things: [Thing]) -> Things {
   claim every thing: Thing { includes(result, thing) == things.has(thing) }
 
   var set: Things = 0
-  for i, thing in things {
-    invariant every other: Thing { includes(set, other) == things[..i].has(other) }
-
-    set |= bit(thing)
-  }
-
+  for thing in things { set |= bit(thing) }
   set
 }
 

@@ -99,27 +99,17 @@ pub proof fn out_of_reach_is_lost(position: Position, prize: Prize) {
   claim not position.can_win(prize)
   decreases position.crossings_left
 
-  happy_lacks_nothing(position.left)
-  happy_lacks_nothing(position.middle)
-  happy_lacks_nothing(position.right)
+  // A crossing brings the prize at most one thing nearer, and uses up one crossing.
   prove every thing: Thing {
     if position.can_carry(thing) { not position.after(thing).can_win(prize) }
   } by {
     giving_never_helps(position.left, thing)
     giving_never_helps(position.right, thing)
     receiving_helps_by_one(position.middle, thing)
-    prove is_out_of_reach(position.after(thing), prize)
     out_of_reach_is_lost(position.after(thing), prize)
   }
 
-  prove prize > 0
   prove if position.crossings_left == 0 { position.prize() < prize }
-}
-
-proof fn happy_lacks_nothing(standing: Standing) {
-  claim if standing.troubles.is_empty() { shortfall(standing) == 0 }
-
-  prove are_sound(fewest_helpers)
 }
 
 proof fn giving_never_helps(standing: Standing, thing: Thing) {
@@ -147,11 +137,7 @@ proof fn receiving_helps_by_one(standing: Standing, thing: Thing) {
   fewer_needs_take_no_more(unmet_by(lacking(standing), thing), lacking(standing.joined_by(thing)))
 }
 
-proof fn row_is_sound(needs: Needs) {
-  claim is_row_sound(fewest_helpers, needs)
-
-  prove are_sound(fewest_helpers)
-}
+proof fn row_is_sound(needs: Needs) { claim is_row_sound(fewest_helpers, needs) }
 
 proof fn fewer_needs_take_no_more(fewer: Needs, more: Needs) {
   require every quality: Quality {
@@ -163,9 +149,6 @@ proof fn fewer_needs_take_no_more(fewer: Needs, more: Needs) {
 
   if Quality.all.first_where(quality => includes(more, quality) and not includes(fewer, quality))
       is some(extra) {
-    row_is_sound(more)
     fewer_needs_take_no_more(fewer, more & ~bit(extra))
-  } else {
-    prove fewer == more
   }
 }
