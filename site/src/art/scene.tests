@@ -1,5 +1,9 @@
-import test_tabs { BrowserTab, css }
-import ../helpers { carry, open_saved }
+import test_tabs { BrowserTab, css, open_tab }
+import ../helpers { carry, open_saved, played, saved_week, well_played }
+import ../rules/braid { Braid }
+import ../rules/cast { Thing }
+import ../rules/mornings { Morning }
+import ../rules/story { Line }
 
 with test_tabs
 
@@ -64,4 +68,79 @@ test "the farmer stays in the hayloft, in the dark, while the frost comes and go
   expect_picture(tab, "#passage-0 .scene", [:gloom])
   expect_picture(tab, "#passage-1 .scene", [:gloom, :hayloft])
   expect_picture(tab, "#passage-3 .scene", [:gloom, :hayloft, :frost])
+}
+
+fn begun_and_not_mended(lines: [Line]) -> List<Trouble> {
+  Trouble.all.filter(trouble => {
+    lines.any(line => line.event == :begins(trouble))
+      and not lines.any(line => line.event is :mends(mended, _) and mended == trouble)
+  })
+}
+
+// For each set of troubles that the tale can have at once, a braid that has it. Friday has all the
+// troubles, and a braid is followed further only if the tale hasn't stood like that before.
+fn every_combination(tale: Tale) -> Map<List<Trouble>, Braid> {
+  var found = Map<List<Trouble>, Braid>()
+  var seen = Set<(Tale, List<Thing>, List<Trouble>, List<Trouble>)>()
+  var braids = Deque<Braid>()
+  braids.push_back(Braid(:friday))
+  while braids.pop_front() is some(braid) and not braid.is_done() {
+    _ = found.get_or_insert(begun_and_not_mended(braid.strand(tale).lines), braid)
+    for thing in braid.left.things + braid.right.things {
+      var next = copy braid
+      expect next.cross(thing)
+      strand = next.strand(tale)
+      things = strand.things.sorted_by(held => Int(held))
+      if seen.add((next.middle.tale, things, strand.troubles, strand.snags)) {
+        braids.push_back(next)
+      }
+    }
+  }
+
+  found
+}
+
+test "a card shows every combination of troubles that can come up" {
+  set_time_limit(5m)
+  tale = each(Tale.all)
+  braids = every_combination(tale)
+
+  // That's any of its six troubles or none, with or without each of its two snags. But the boat
+  // never leaks while the captain is tangled, as the octopus would have mended it before he left.
+  expect braids.size == 7 * 2 * 2 - if tale == :sea { 2 } else { 0 }
+  tab = open_tab("/")
+  for troubles, braid in braids {
+    tab.store(:local, "week", saved_week(braid.morning, braid.carried()))
+    expect_picture(tab, ".tale-{tale.name} .scene", troubles)
+  }
+}
+
+fn expect_picture_book(braid: Braid) {
+  tab = open_saved(braid.morning, braid.carried())
+  for tale in Tale.all {
+    tab.click(css(".label.tale-{tale.name}"))
+    lines = braid.strand(tale).lines
+    for i, line in lines {
+      if line.event is not :begins(_) { continue }
+      place = lines[..=i].count(told => told.crossing == line.crossing and told.event is :begins(_))
+      picture = "#passage-{line.crossing} .scene:nth-child({place})"
+      expect_picture(tab, picture, begun_and_not_mended(lines[..=i]))
+    }
+
+    expect tab.count(css("li:not(.ending) .scene")) == lines.count(line => line.event is :begins(_))
+    if braid.strand(tale).is_happy() { expect_picture(tab, ".ending .scene", []) }
+  }
+}
+
+test "each picture in the reader shows its tale as it was when that trouble began" (
+  morning: Morning,
+  picks: [u8; 15],
+) {
+  set_time_limit(5m)
+  expect_picture_book(played(morning, picks))
+}
+
+test "and so does each picture of a well played Friday" {
+  set_time_limit(120s)
+  expect_picture_book(well_played(:friday))
 }
