@@ -26,7 +26,7 @@ test "a crossing swaps two tales, and moves one thing between them" {
     == ["Little star", "Owl", "Rain cloud", "Fiddling cat", "Ladder"]
   expect tab.texts(css(".tale-farm .plight")) == ["The farmer is stuck in the hayloft."]
   expect tab.texts(css(".need strong")) == ["warm", "tall", "sweet"]
-  expect tab.attribute(css(".tale-farm .scene"), "data-trouble") == "hayloft"
+  expect tab.attribute(css(".tale-farm .scene"), "data-troubles") == "drought hayloft"
   expect tab.has_text(css(".tale-moon .latest"), "Down came the Moon")
   expect tab.texts(css(".news b")) == ["The Stranded Moon", "The Farmer’s Turnip"]
   expect tab.texts(css(".place small")) == ["would twist", "gets what you carry"]

@@ -40,13 +40,9 @@ const heroes = "[fill='#f2c49b'], [r='34'], [fill='#c68b5e']"
 
 // The picture has every sign of these troubles, no sign of any other, and one hero.
 fn expect_picture(tab: BrowserTab, picture: Str, troubles: [Trouble]) {
-  for trouble in Trouble.all {
-    for sign in signs(trouble) {
-      is_drawn = tab.count(css("{picture} {sign}")) > 0
-      expect (trouble, sign, is_drawn) == (trouble, sign, troubles.has(trouble))
-    }
-  }
-
+  for sign in troubles.flat_map(signs) { expect tab.count(css("{picture} {sign}")) > 0 }
+  others = Trouble.all.filter(trouble => not troubles.has(trouble)).flat_map(signs)
+  expect tab.count(css("{picture} :is({others.join(", ")})")) == 0
   expect tab.count(css("{picture} :is({heroes})")) == 1
 }
 
@@ -140,7 +136,7 @@ test "each picture in the reader shows its tale as it was when that trouble bega
   expect_picture_book(played(morning, picks))
 }
 
-test "and so does each picture of a well played Friday" {
+test "and so does each picture of a well played Friday, and of a careless one" {
   set_time_limit(120s)
-  expect_picture_book(well_played(:friday))
+  expect_picture_book(each(well_played(:friday), played(:friday, [0; 15])))
 }

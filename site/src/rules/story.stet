@@ -44,6 +44,22 @@ pub spec fn is_open(lines: [Line], trouble: Trouble) -> Bool {
   }
 }
 
+// The troubles that have begun and aren't mended, in the order that they began.
+pub fn open_troubles(lines: [Line]) -> List<Trouble> {
+  claim every trouble: Trouble { result.has(trouble) == is_open(lines, trouble) }
+
+  var open = List<Trouble>()
+  for line in lines {
+    match line.event {
+      :begins(trouble) => open.push(trouble)
+      :mends(trouble, _) => open.retain(other => other != trouble)
+      else => {}
+    }
+  }
+
+  open
+}
+
 pub spec fn was_mended(lines: [Line], trouble: Trouble) -> Bool {
   lines.any(line => line.event is :mends(other, _) and other == trouble)
 }

@@ -60,9 +60,9 @@ view PassageRow(tale: Tale, passage: Passage) {
       }
     </span>
     <Prose passage={passage}/>
-    if not passage.troubles.is_empty() {
+    if not passage.pictures().is_empty() {
       <div class="plates">
-        for trouble in passage.troubles { <Scene tale={tale} trouble={trouble}/> }
+        for i, troubles in passage.pictures() key i { <Scene tale={tale} troubles={troubles}/> }
       </div>
     }
   </li>
@@ -75,7 +75,7 @@ view EndingRow(strand: Strand) {
     </span>
     <p>{ending(strand)}</p>
     if strand.is_happy() {
-      <div class="plates"><Scene tale={strand.tale} trouble={none}/></div>
+      <div class="plates"><Scene tale={strand.tale} troubles={[]}/></div>
     }
   </li>
 }

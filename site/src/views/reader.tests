@@ -16,7 +16,7 @@ test "a strand can be read so far, and the braiding taken up again" {
   expect tab.texts(css("#passage-3 .prose"))
     == ["The rain cloud felt a change in the weather, and went drifting off to the sea."]
   expect tab.attribute(css("#passage-3 [data-thing]"), "data-thing") == "cloud"
-  expect tab.attribute(css("#passage-1 .scene"), "data-trouble") == "chill"
+  expect tab.attribute(css("#passage-1 .scene"), "data-troubles") == "chill"
   expect tab.count(css(".ending")) == 0
 
   // Only the Moon's strand, and the charms of its crossings, stay bright.
@@ -70,7 +70,7 @@ fn expect_whole_tales(tab: BrowserTab, braid: Braid) {
       == strand.lines.count(line => line.event is :mends(_, _))
     for line in strand.lines {
       :begins(trouble) = line.event else continue
-      expect tab.count(css("#passage-{line.crossing} [data-trouble={trouble.name}]")) == 1
+      expect tab.count(css("#passage-{line.crossing} [data-troubles$={trouble.name}]")) == 1
     }
 
     expect tab.count(css(".scene[data-tale={tale.name}]")) == tab.count(css(".scene"))

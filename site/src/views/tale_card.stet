@@ -5,6 +5,7 @@ import ../art/things { ThingIcon }
 import ../game
 import ../rules/braid { Side }
 import ../rules/cast { Quality, Tale, Thing }
+import ../rules/story { open_troubles }
 import ../rules/strand { Strand }
 import ../words/narration { passages }
 import ../words/plights { plight }
@@ -49,7 +50,7 @@ view TaleCard(strand: Strand, side: Side?) {
     aria-label={strand.tale.title}
   >
     <Place side={side}/>
-    <Scene tale={strand.tale} trouble={strand.troubles.first()}/>
+    <Scene tale={strand.tale} troubles={open_troubles(strand.lines)}/>
     <h2><span>{strand.tale.title}</span></h2>
     <Needs strand={strand}/>
     <ul class="things">

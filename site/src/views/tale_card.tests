@@ -23,7 +23,8 @@ fn expect_cards(tab: BrowserTab, braid: Braid) {
       == if strand.tale == braid.middle.tale { strand.things.size } else { 0 }
     expect tab.texts(css("{card} .need, {card} .later")).join(", ") == needs_of(strand)
     expect tab.attribute(css("{card} .scene"), "data-tale") == strand.tale.name
-    expect tab.attribute(css("{card} .scene"), "data-trouble") == strand.troubles.first()?.name
+    pictured = tab.attribute(css("{card} .scene"), "data-troubles") else panic("no label")
+    expect pictured.words().list().last() == strand.troubles.first()?.name
   }
 
   expect tab.has_text(css(".speech"), "All three mended") == (braid.happy_endings() == 3)

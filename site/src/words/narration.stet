@@ -1,7 +1,7 @@
 // Turns a strand's events into what Grandmother says.
 import ../rules/agenda { has_departed }
 import ../rules/cast { Tale, Thing }
-import ../rules/story { Event, Line }
+import ../rules/story { Event, Line, is_open, open_troubles }
 import ../rules/strand { Strand }
 import ../rules/troubles { Trouble }
 import ./journeys { arrival, departure }
@@ -9,7 +9,9 @@ import ./plights { onset, plight }
 import ./rescues { rescue }
 
 pub type Mood = plain | trouble | relief
-pub data Remark { mood: Mood, words: Text }
+
+// A remark that begins a trouble has a picture, of all the troubles that the tale has just then.
+pub data Remark { mood: Mood, words: Text, picture: List<Trouble>? = none }
 
 // All that's told of one tale at one crossing.
 pub data Passage {
@@ -17,9 +19,9 @@ pub data Passage {
   remarks: List<Remark>,
   // What came or went, which is none in the opening.
   thing: Thing? = none,
-  // The troubles that begin here, for their pictures.
-  troubles: List<Trouble> = [],
 }
+
+pub fn Passage.pictures(self) -> List<List<Trouble>> { @remarks.filter_map(said => said.picture) }
 
 // Whether these are the words for the event, and so name its own thing, trouble and helper.
 spec fn tells(words: Str, tale: Tale, event: Event, earlier: [Line]) -> Bool {
@@ -61,7 +63,6 @@ pub fn passages(strand: Strand) -> List<Passage> {
     edit passage = told[told.size - 1]
     passage.remarks.push(remark(strand.tale, line.event, strand.lines[..i]))
     if line.event is :arrives(thing, _) | :departs(thing, _) { passage.thing = thing }
-    if line.event is :begins(trouble) { passage.troubles.push(trouble) }
   }
 
   told
@@ -81,7 +82,11 @@ fn remark(tale: Tale, event: Event, earlier: [Line]) -> Remark {
       mood: :plain,
       words: departure(thing, to, has_left(thing, earlier)),
     }
-    :begins(trouble) => Remark { mood: :trouble, words: onset(trouble) }
+    :begins(trouble) => Remark {
+      mood: :trouble,
+      words: onset(trouble),
+      picture: open_troubles(earlier) + [trouble],
+    }
     :resumes(trouble) => Remark { mood: :trouble, words: reminder(trouble) }
     :mends(trouble, helper) => Remark {
       mood: :relief,
