@@ -35,6 +35,16 @@ spec fn tells(words: Str, tale: Tale, event: Event, earlier: [Line]) -> Bool {
   }
 }
 
+// Whether there's a picture just if the event begins a trouble, and it has just those that are then
+// open. Nothing that's told later comes into it.
+spec fn shows(picture: List<Trouble>?, event: Event, earlier: [Line]) -> Bool {
+  opaque
+  :begins(begun) = event else return picture is none
+  picture is some(troubles) and every trouble: Trouble {
+    troubles.has(trouble) == (trouble == begun or is_open(earlier, trouble))
+  }
+}
+
 spec fn all_remarks(told: [Passage]) -> [Remark] { told.flat_map(passage => passage.remarks) }
 
 // Gives the tale so far, from its opening. Crossings that passed it by are left out.
@@ -46,6 +56,11 @@ pub fn passages(strand: Strand) -> List<Passage> {
     tells(all_remarks(result)[i + 1].words, strand.tale, strand.lines[i].event, strand.lines[..i])
   }
 
+  claim all_remarks(result)[0].picture is none
+  claim every i in 0..strand.lines.size {
+    shows(all_remarks(result)[i + 1].picture, strand.lines[i].event, strand.lines[..i])
+  }
+
   var told: List<Passage> = [
     Passage { crossing: 0, remarks: [Remark { mood: :plain, words: opening(strand.tale) }] },
   ]
@@ -54,6 +69,11 @@ pub fn passages(strand: Strand) -> List<Passage> {
     invariant all_remarks(told)[0].words == opening(strand.tale)
     invariant every j in 0..i {
       tells(all_remarks(told)[j + 1].words, strand.tale, strand.lines[j].event, strand.lines[..j])
+    }
+
+    invariant all_remarks(told)[0].picture is none
+    invariant every j in 0..i {
+      shows(all_remarks(told)[j + 1].picture, strand.lines[j].event, strand.lines[..j])
     }
 
     if told[told.size - 1].crossing != line.crossing {
@@ -72,6 +92,7 @@ fn remark(tale: Tale, event: Event, earlier: [Line]) -> Remark {
   proved require if event is :mends(trouble, helper) { helper.has(trouble.need) }
   claim never panics
   claim tells(result.words, tale, event, earlier)
+  claim shows(result.picture, event, earlier)
 
   match event {
     :arrives(thing, from) => Remark {
