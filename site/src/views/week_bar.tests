@@ -170,3 +170,54 @@ test "crossings that there was no room for aren't taken for another tab's" {
   tab.reload()
   expect_charms(tab, neat_monday[..4])
 }
+
+const lost_week = "Your saved braids couldn't be read, so the week starts afresh."
+
+fn open_stored(week: Str) -> BrowserTab {
+  tab = open_tab("/")
+  tab.store(:local, "week", week)
+  tab.reload()
+  tab
+}
+
+fn week_with(mondays_thing: Str) -> Text {
+  `{"today":"friday","days":[["monday",{"carried":["THING"],"best":2}],["friday",{"carried":["whale"],"best":4}]]}`.replace(
+    "THING",
+    mondays_thing,
+  )
+}
+
+test "the page says that a week couldn't be read, until a new one is saved" {
+  tab = open_stored(week_with("dragon"))
+  expect tab.texts(css(".alert")) == [lost_week]
+  expect tab.attribute("Monday", "aria-pressed") == "true"
+  expect tab.count(css(".charm, .prize .won, .prize .star")) == 0
+  tab.reload()
+  expect tab.is_visible(lost_week)
+
+  carry(tab, [:ladder])
+  expect not tab.is_visible(lost_week)
+  tab.reload()
+  expect_charms(tab, [:ladder])
+  expect not tab.is_visible(lost_week)
+}
+
+test "it doesn't say so on a first visit, or of a week that can be read" {
+  expect not open_tab("/").is_visible(lost_week)
+  tab = open_stored(week_with("goose"))
+  expect not tab.is_visible(lost_week) and tab.attribute("Friday", "aria-pressed") == "true"
+  expect_charms(tab, [:whale])
+  expect tab.attribute(css("#prize-friday"), "aria-label") == "a gold star"
+}
+
+test "it says so whatever is wrong with the week, until any tab saves anything" {
+  set_time_limit(120s)
+  tab = open_stored(
+    each("", "\{", "null", `{"today":"sunday"}`, `{"days":[["monday",{"best":5}]]}`)
+  )
+  other = open_tab("/")
+  expect tab.is_visible(lost_week) and other.is_visible(lost_week)
+  other.click(each("Monday", "Tuesday", "Carry the ladder"))
+  wait(1s)
+  expect not tab.is_visible(lost_week) and not other.is_visible(lost_week)
+}
