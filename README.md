@@ -17,11 +17,8 @@ It's written in Stet, whose pages are experimental. It has only been tried in Ch
 
 - **A hint is exact.** Grandmother promises the best prize that any way of finishing the braid can win, with or without twists, and says so if that's the gold star. She can't see a happy ending only when there is none. She names a thing after which that prize can still be won: one that makes no twist if she can, and of those, one that mends a trouble in the middle tale at once if she can. Any further tie goes to the first on the cards, from the left. The same morning and crossings always get the same hint, within two seconds.
 - **A picture shows just the troubles that have begun and aren't mended,** which may be three at once, with the hero drawn once. On a card that means now. In the reader it means at the moment when the picture's own trouble begins, so later crossings never change it.
-
-## Questions for the owner
-
-- **Should each morning be saved on its own?** The week is one value. So all tabs show the same morning, two saves within milliseconds can lose one, and if any of it is unreadable, such as a prize that was edited to be out of range, the whole week starts afresh without a word. The browser keeps the unreadable text under `week.unread`. Saving by morning would confine each of those to one morning, but existing saves would have to be converted.
-- **Should there be a redo?** Undo doesn't ask, even on a finished braid. The prize stays, but the crossings have to be made again from memory.
+- **The week is one save.** So if any of it can't be read, such as an unknown thing in one morning's braid or a prize that's out of range, the whole week starts afresh, prizes and all. The page says so until a new save replaces the unreadable one, whose text the browser then keeps under `week.unread`. It also means that all tabs show the same morning, and that two saves within milliseconds can lose one.
+- **There's no redo,** and Undo doesn't ask, even on a finished braid. The prize stays.
 
 ## Where the brief was silent
 

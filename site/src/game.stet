@@ -16,6 +16,7 @@ const crossing_time = 600ms
 live saved = storage.slot("week", Week(), on.outside_change: look_afresh())
 
 pub live progress = @saved.value
+pub live is_save_unreadable = @saved.is_unreadable
 pub live braid = sharing.visitor else @progress.braid(@progress.today)
 
 // The thing that has the pointer or the focus.

@@ -217,7 +217,21 @@ test "it says so whatever is wrong with the week, until any tab saves anything" 
   )
   other = open_tab("/")
   expect tab.is_visible(lost_week) and other.is_visible(lost_week)
-  other.click(each("Monday", "Tuesday", "Carry the ladder"))
+  other.click(each("Tuesday", "Carry the ladder"))
   wait(1s)
   expect not tab.is_visible(lost_week) and not other.is_visible(lost_week)
+}
+
+test "it goes on saying so while the unreadable week is still the one that's saved" {
+  tab = open_stored(week_with("dragon"))
+
+  // It's Monday already, so there's nothing to save.
+  tab.click("Monday")
+  expect tab.stored(:local, "week") == week_with("dragon") and tab.is_visible(lost_week)
+  tab.set_storage_full(true)
+  carry(tab, [:ladder])
+  expect tab.stored(:local, "week") == week_with("dragon") and tab.is_visible(lost_week)
+  tab.set_storage_full(false)
+  carry(tab, [:whale])
+  expect tab.stored(:local, "week.unread") == week_with("dragon") and not tab.is_visible(lost_week)
 }
