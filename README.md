@@ -10,7 +10,7 @@ It's written in Stet, whose pages are experimental. It has only been tried in Ch
 
     stet run --watch    # serves the page
     stet prove          # proves the claims
-    stet test           # runs the tests
+    stet test --scripts # runs the tests, and times the hints
     stet release        # writes the site to site/dist
 
 ## Rules that the owner has settled
@@ -41,6 +41,8 @@ Grandmother's telling is kept as a list of events for each tale. These hold for 
 - A tale meets its morning's troubles in order. A snag, which is the trouble that a **!** warns of, comes just the first time that its thing leaves, and goes ahead of the rest.
 - A tale counts as happy just when every trouble that it set out with, or that has begun since, was mended.
 
+**No way of finishing a braid wins more than Grandmother's hint promises, and following her hints wins just that,** with the same promise at each step. Every unfinished braid has a hint, which depends on nothing but the braid. She searches a lighter copy of the rules, but that's proved to agree with the real ones, and these two claims are about real crossings and real prizes.
+
 These proofs go beyond the events, and each has a point where it stops.
 
 | What's proved | What's only tested |
@@ -49,6 +51,8 @@ These proofs go beyond the events, and each has a point where it stops.
 | A gold star is won by just those finished braids that have three happy endings and never take the same side twice running. Any other finished braid wins a heart for each happy ending, and an unfinished one wins nothing. | The marks and the verdict that the page shows. |
 | A braid is saved just when the one that it replaces is the one that the player saw. Its crossings are kept under its own morning and come back whole, with the better of its prize and the old one. No other morning changes. | That the page passes on the braid that it showed, looking up the old prize, and the browser's storage. |
 | A finished braid's link is never refused, and opens with the same morning and the same things carried in the same order. Likewise any braid, or the beginning of one, can be replayed, as it is after a reload or an undo. | That the same three tales are then told, and the link's trip through the address bar. |
+| Of the things that keep the best prize, a hint names one that's ranked first: no twist, and then mending the middle tale at once. | That the ranking is right about which things twist and mend, the hint's words, and how long it takes. |
+| The troubles that are worked out for a picture are just those that have begun and aren't mended. Each trouble that begins in the reader gets one such list, of that moment, and nothing else that's told does. | That a card asks about its own tale as it is now, that the reader draws each list, and what's drawn for it. |
 | A quality is said to be wanted just when some tale is held up for want of it, and the tale that's named is one of those. | The colour that the word is given. |
 
 The page starts a braid over only after a yes, and the compiler checks that nothing is saved except by a crossing, an undo, starting over or a change of morning. Those two rely on Stet's experimental model of a page, and say nothing of which braid is saved.
@@ -58,16 +62,18 @@ The page starts a braid over only after a yes, and the compiler checks that noth
 - The sentences. A listener who is given only one strand's, from random and well played games, can tell what's in the tale, where each thing came from and went, and that each helper was there and had the quality. An interrupted trouble is taken up again once the snag is mended. Whether the prose reads well, and whether the drawings suit it, was judged by eye.
 - All that the page shows, since no claim covers a view. The same listener reads whole games from the reader and from the cards, and each drawn strand is followed from end to end.
 - That each morning can win a gold star, how many troubles it has, and that none comes twice.
-- What a preview foresees, and that following a hint wins what it promised.
-- The controls, including undo, saving, two tabs at once and windows from 320 pixels wide or tall, and that a friend's link leaves your own braids and prizes alone.
+- What a preview foresees.
+- The drawings of all 82 combinations of troubles that can come up. Each has the shapes of its own troubles, none of any other's, and one hero. That a child would recognize them was judged by eye.
+- That a hint comes within two seconds. test/hint_time.mjs times the hardest that were found. The worst, on Friday after the lighthouse and the little star, took under half a second on a desktop machine, and the page waits meanwhile. No phone was tried.
+- The controls, including undo, saving, the message about an unreadable save, two tabs at once and windows from 320 pixels wide or tall, and that a friend's link leaves your own braids and prizes alone.
 
-A link or a saved braid is checked as the page runs, by braiding it again under the rules. One that couldn't have been played is ignored, and a saved one is then replaced at the next crossing. A saved prize is only checked to be in range.
+A link or a saved braid is checked as the page runs, by braiding it again under the rules. One that couldn't have been played is ignored, and a saved one is then replaced at the next crossing. That costs only its own morning's crossings, and there's no message. A saved prize is only checked to be in range.
 
 ## The code
 
 | In site/src | What it has |
 |-|-|
-| rules/ | The game and its claims, with no vars or views. Begin with story.stet, agenda.stet, strand.stet and braid.stet |
+| rules/ | The game and its claims, with no vars or views. Begin with story.stet, agenda.stet, strand.stet and braid.stet. Hints are in plan.stet, which searches position.stet and is cut short by shortfall.stet |
 | words/ | All that Grandmother says |
 | art/ | The SVG drawings, and the braid's geometry in weave.stet |
 | game.stet, sharing.stet | The page's state |

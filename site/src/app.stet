@@ -20,7 +20,9 @@ view Page() {
       <div class="stool"><BraidPicture/></div>
       <div class="telling">
         if game.is_save_unreadable {
-          <p class="alert warning">"Your saved braids couldn't be read, so the week starts afresh."</p>
+          <p class="alert warning">
+            "Your saved braids couldn't be read, so the week starts afresh."
+          </p>
         }
         if sharing.is_link_broken {
           <p class="alert warning">"That link’s braid has come undone, so here is your own."</p>

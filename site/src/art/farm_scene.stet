@@ -81,6 +81,7 @@ view Farmer(is_happy: Bool) {
   <g transform="translate(0 -43.5)"><Face is_happy={is_happy}/></g>
 }
 
+// What a trouble adds in front of the scene. Those that aren't here are drawn as part of it.
 view Happening(trouble: Trouble, is_in_loft: Bool) {
   match trouble {
     :drought => <path

@@ -56,6 +56,7 @@ view Pine() {
   <path d="M0-62l13 20H7l12 16h-8l13 17h-48l13-17h-8l12-16h-6z" fill="#2f6b55"/>
 }
 
+// What a trouble adds in front of the scene. Those that aren't here are drawn as part of it.
 view Happening(trouble: Trouble) {
   match trouble {
     :boulders => <path

@@ -76,6 +76,7 @@ view Island() {
   <path d="M239 52v-1M249 52v-1M259 52v-1" stroke="#f59331" stroke-width="4"/>
 }
 
+// What a trouble adds in front of the scene. Those that aren't here are drawn as part of it.
 view Happening(trouble: Trouble) {
   match trouble {
     :gust => {

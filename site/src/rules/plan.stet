@@ -13,6 +13,7 @@ spec fn wins_at_most(position: Position, prize: Int) -> Bool {
   every better in prize + 1..=gold_star { not position.can_win(better) }
 }
 
+// Whether the prize can still be won after carrying the thing.
 spec fn keeps(position: Position, thing: Thing, prize: Int) -> Bool {
   position.can_carry(thing) and position.after(thing).can_win(prize)
 }
@@ -48,6 +49,7 @@ pub fn hint_for(braid: Braid) -> Hint? {
     }
   }
 
+  // With nothing left to win, only the drawbacks count.
   Hint { thing: choices[0], prize: 0 }
 }
 

@@ -1,5 +1,5 @@
 // A lighter copy of the rules, for looking ahead. It leaves out all that has been told, so it's
-// quick to copy, and braids that have the same future have the same position.
+// quick to copy, and many braids share one position. cross_in_step ties it to the real rules.
 import ./agenda { unmended }
 import ./braid { Braid, Side, braid_length }
 import ./cast { Quality, Thing }
@@ -26,7 +26,7 @@ fn set_of(things: [Thing]) -> Things {
 const helpers: List<Things> =
   Quality.all.map(quality => set_of(Thing.all.filter(thing => thing.has(quality))))
 
-// What's left of a Strand.
+// A Strand without its story. The limit lets the prover see that a crossing can always be made.
 pub data Standing { things: Things, troubles: List<Trouble>, snags: List<Trouble> }
   where troubles.size + snags.size <= Trouble.all.size
 
@@ -90,7 +90,7 @@ fn Standing.mend(edit self) {
 // A braid with no twists yet remembers the side that it took last.
 pub type Neatness = neat(last: Side?) | twisted
 
-// What's left of a Braid.
+// A Braid without its past.
 pub data Position {
   left: Standing,
   middle: Standing,

@@ -7,7 +7,7 @@ import ./week { Prize, gold_star }
 
 // A set of qualities, with a bit for each.
 type Needs = u16 where it < set_count
-const set_count = 8192
+const set_count = 1 << Quality.all.size
 
 fn bit(quality: Quality) -> Needs { u16(1) << Int(quality) }
 
@@ -79,7 +79,7 @@ fn lacking(standing: Standing) -> Needs {
 
 fn shortfall(standing: Standing) -> Int { fewest_helpers[lacking(standing)] }
 
-// If this is true, the prize can't be won. If it's false, it still may not be.
+// A prize that's out of reach can't be won. One that isn't has to be searched for.
 pub fn is_out_of_reach(position: Position, prize: Prize) -> Bool {
   if prize == gold_star and position.neatness == :twisted { return true }
 

@@ -104,7 +104,7 @@ test "her hints keep their promise" {
   expect tab.attribute(css("#prize-friday"), "aria-label") == "a gold star"
 }
 
-test "one hint never promises less than the last, where planning afresh would" {
+test "one hint never promises less than the last" {
   tab = open_saved(:friday, [:sheep, :star, :lighthouse])
   for _ in 0..2 {
     tab.click("Hint")
