@@ -64,7 +64,7 @@ The page starts a braid over only after a yes, and the compiler checks that noth
 - That each morning can win a gold star, how many troubles it has, and that none comes twice.
 - What a preview foresees.
 - The drawings of all 82 combinations of troubles that can come up. Each has the shapes of its own troubles, none of any other's, and one hero. That a child would recognize them was judged by eye.
-- That a hint comes within two seconds. test/hint_time.mjs times the hardest that were found. The worst, on Friday after the lighthouse and the little star, took under half a second on a desktop machine, and the page waits meanwhile. No phone was tried.
+- That a hint comes within two seconds. test/hint_time.mjs times the hardest that were found. The worst, on Friday after the lighthouse and the little star, took under half a second on the machine that it was built on, and the page waits meanwhile. No phone was tried.
 - The controls, including undo, saving, the message about an unreadable save, two tabs at once and windows from 320 pixels wide or tall, and that a friend's link leaves your own braids and prizes alone.
 
 A link or a saved braid is checked as the page runs, by braiding it again under the rules. One that couldn't have been played is ignored, and a saved one is then replaced at the next crossing. That costs only its own morning's crossings, and there's no message. A saved prize is only checked to be in range.

@@ -115,7 +115,16 @@ pub proof fn out_of_reach_is_lost(position: Position, prize: Prize) {
 proof fn giving_never_helps(standing: Standing, thing: Thing) {
   claim shortfall(standing.without(thing)) >= shortfall(standing)
 
-  fewer_needs_take_no_more(lacking(standing), lacking(standing.without(thing)))
+  spec after = standing.without(thing)
+  prove every quality: Quality {
+    if after.can_meet(quality) { standing.can_meet(quality) }
+  }
+
+  prove every quality: Quality {
+    if lacks(standing, standing.troubles, quality) { lacks(after, after.troubles, quality) }
+  }
+
+  fewer_needs_take_no_more(lacking(standing), lacking(after))
 }
 
 proof fn receiving_helps_by_one(standing: Standing, thing: Thing) {

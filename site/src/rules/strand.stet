@@ -136,6 +136,7 @@ fn Strand.tell_on(edit self, crossing: Int) {
 
   var has_mended = false
   while @troubles.first() is some(trouble) {
+    invariant every other in @troubles { other.tale == @tale }
     invariant unmended(@troubles, @things) == unmended(old @troubles, @things)
 
     // Either line that may be added here follows from those before it.
