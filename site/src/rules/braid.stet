@@ -192,6 +192,10 @@ pub fn Braid.cross(edit self, thing: Thing) -> Bool {
   spec carried = cargo(@crossings)
   proof carry_one_more(@morning, carried, thing)
   prove whereabouts(@morning, carried, thing) == over
+  prove every other: Thing {
+    @right.things.has(other) == (whereabouts(@morning, carried, other) == @right.tale)
+  }
+
   side: Side = if @left.things.has(thing) { :left } else { :right }
   edit outer = if side == :left { @left } else { @right }
   @crossings.push(Crossing { side, thing, over: outer.tale, under: @middle.tale })
