@@ -4,7 +4,7 @@ Grandmother tells three tales while she braids your hair: a farmer's, the Moon's
 
 Pick something from the left or right tale. That strand crosses over the middle one and leaves the thing there, so the ladder may rescue the Moon and leave the farmer stuck in the hayloft. Click a strand of the drawn braid, or **Read**, to follow one tale alone as a picture book.
 
-There are five mornings, from a gentle Monday to a hard Friday. Each happy ending wins a heart, and all three with no twists wins a gold star. Grandmother gives hints, any crossing can be undone, your braids are saved in the browser, and a finished one has a link to send to a friend.
+The school year has 40 weeks of five mornings, each from a gentle Monday to a hard Friday, and the calendar goes to any of them. Each happy ending wins a heart, and all three with no twists wins a gold star. Grandmother gives hints, any crossing can be undone, your braids are saved in the browser, and a finished one has a link to send to a friend.
 
 It's written in Stet, whose pages are experimental. It has only been tried in Chromium.
 
@@ -17,7 +17,13 @@ It's written in Stet, whose pages are experimental. It has only been tried in Ch
 
 - **A hint is exact.** Grandmother promises the best prize that any way of finishing the braid can win, with or without twists, and says so if that's the gold star. She can't see a happy ending only when there is none. She names a thing after which that prize can still be won: one that makes no twist if she can, and of those, one that mends a trouble in the middle tale at once if she can. Any further tie goes to the first on the cards, from the left. The same morning and crossings always get the same hint, within two seconds.
 - **A picture shows just the troubles that have begun and aren't mended,** which may be three at once, with the hero drawn once. On a card that means now. In the reader it means at the moment when the picture's own trouble begins, so later crossings never change it.
-- **The week is one save.** So if any of it can't be read, such as an unknown thing in one morning's braid or a prize that's out of range, the whole week starts afresh, prizes and all. The page says so until a new save replaces the unreadable one, whose text the browser then keeps under `week.unread`. It also means that all tabs show the same morning, and that two saves within milliseconds can lose one.
+- **The gold star can be won on all 200 mornings,** and playing one never changes another's braid or prize.
+- **A morning never changes,** so a saved braid or a link always tells the same three tales. From Monday to Friday each tale has 4, 4, 5, 5 and 6 different troubles, and the morning has 1, 3, 3, 5 and 6 snags. No tale has the same list twice in the year, or has its first trouble mended before the first crossing. Each weekday has all six ways for the strands to lie, and Mondays use all six snags.
+- **Every week starts gently.** A hasty player never twists, and carries whatever leaves the fewest troubles, or in a tie the first on the cards. She wins the gold star on every Monday and Tuesday, and on no other day.
+- **The calendar locks nothing.** It shows each morning's best prize, marks the present one and those that are begun but unfinished, and counts the gold stars. Closing it leaves the game as it was. A finished Friday leads on to the next week, until the holidays.
+- **Each week is one save.** So if any of it can't be read, such as an unknown thing in one morning's braid or a prize that's out of range, that whole week starts afresh, prizes and all, and no other does. The page says so on that week until one of its braids is saved, and the browser then keeps the unreadable text under a key such as `week.unread` or `week-7.unread`. Two saves of one week within milliseconds can lose one.
+- **The morning that you're on is saved by itself,** so a reload returns to it and all tabs show it. If that can't be read, the page opens on week 1. A save from before there were 40 weeks is week 1.
+- **A link after week 1 begins with its week,** as in `?braid=7-monday-ladder-…`. Only 2 to 40, written plainly, can stand there. While a friend's braid is open, the bar shows its week with your own prizes.
 - **There's no redo,** and Undo doesn't ask, even on a finished braid. The prize stays.
 
 ## Where the brief was silent
