@@ -17,7 +17,7 @@ live saved = storage.slot("week", Week(), on.outside_change: look_afresh())
 
 pub live progress = @saved.value
 pub live is_save_unreadable = @saved.is_unreadable
-pub live braid = sharing.visitor else @progress.braid(@progress.today)
+pub live braid = sharing.visitor else @progress.braid(Morning(1, @progress.today))
 
 // The thing that has the pointer or the focus.
 var considered: Thing? = none
@@ -86,7 +86,7 @@ pub fn ask_for_hint() {
 pub fn go_to(morning: Morning) {
   look_afresh()
   sharing.leave_link()
-  @saved.change(it => it.today = morning)
+  @saved.change(it => it.today = morning.day)
 }
 
 fn keep(next: Braid, seen: Braid) {

@@ -1,7 +1,15 @@
 import test_tabs { BrowserTab, open_tab, wait }
 import ./rules/braid { Braid }
-import ./rules/cast { Thing }
+import ./rules/cast { Tale, Thing }
 import ./rules/mornings { Morning }
+
+// The mornings of week 1.
+pub const monday = Morning(1, :monday)
+pub const tuesday = Morning(1, :tuesday)
+pub const wednesday = Morning(1, :wednesday)
+pub const thursday = Morning(1, :thursday)
+pub const friday = Morning(1, :friday)
+pub const first_week = [monday, tuesday, wednesday, thursday, friday]
 
 // Carries each thing in turn, and waits for the cards to settle.
 pub fn carry(tab: BrowserTab, things: [Thing]) {
@@ -15,7 +23,7 @@ pub fn carry(tab: BrowserTab, things: [Thing]) {
 pub fn saved_week(morning: Morning, carried: [Thing]) -> Text {
   names = carried.map(thing => "\"{thing.name}\"").join(",")
   week = `{"today":"DAY","days":[["DAY",{"carried":[NAMES]}]]}`
-  week.replace("DAY", morning.name).replace("NAMES", names)
+  week.replace("DAY", morning.day.name).replace("NAMES", names)
 }
 
 // Opens the page on a saved braid, which is quicker than clicking through it.
@@ -43,9 +51,30 @@ pub fn played(morning: Morning, picks: [u8]) -> Braid {
   braid
 }
 
+// She never twists, and carries whatever leaves the fewest troubles, or the first such on the
+// cards.
+pub fn hastily_played(morning: Morning) -> Braid {
+  var braid = Braid(morning)
+  while not braid.is_done() {
+    tried = (braid.left.things + braid.right.things).map(thing => {
+      var next = copy braid
+      expect next.cross(thing)
+      next
+    })
+
+    neat = tried.filter(next => next.twists() == 0)
+    fewest = neat.map(troubles_left).min()
+    braid = neat.first_where(next => troubles_left(next) == fewest) else panic("stuck")
+  }
+
+  braid
+}
+
+fn troubles_left(braid: Braid) -> Int { Tale.all.sum(tale => braid.strand(tale).troubles.size) }
+
 // A braid that wins the morning's gold star.
 pub fn well_played(morning: Morning) -> Braid {
-  carried: List<Thing> = match morning {
+  carried: List<Thing> = match morning.day {
     :monday => neat_monday
     :tuesday => [
       :cat, :kettle, :goose, :owl, :octopus, :cat, :cloud, :lighthouse, :honeypot, :star, :whale,

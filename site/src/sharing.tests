@@ -1,6 +1,5 @@
 import test_tabs { css, open_tab }
-import ./helpers { carry, neat_monday, open_saved, played }
-import ./rules/mornings { Morning }
+import ./helpers { carry, first_week, neat_monday, open_saved, played, tuesday }
 
 with test_tabs
 
@@ -26,21 +25,21 @@ test "a friend reads the same braid from its link, and keeps their own" {
 }
 
 test "a link opens the morning that it was made on" {
-  morning = each(Morning.all)
+  morning = each(first_week)
   tab = open_saved(morning, played(morning, [5; 15]).carried())
   tab.click("Copy link")
   (_, some(query)) = (tab.copied() else "").cut('?') else panic("the link has no query")
 
   friend = open_tab("/?{query}", browser: "friend")
-  expect friend.attribute(morning.label, "aria-pressed") == "true"
+  expect friend.attribute(morning.day.label, "aria-pressed") == "true"
   expect friend.texts(css(".passages li")) == tab.texts(css(".passages li"))
   expect friend.count(css(".alert")) == 0
   friend.click("Braid your own")
-  expect friend.attribute(morning.label, "aria-pressed") == "true"
+  expect friend.attribute(morning.day.label, "aria-pressed") == "true"
 }
 
 test "reading a friend's braid saves nothing" {
-  tab = open_saved(:tuesday, [:cat])
+  tab = open_saved(tuesday, [:cat])
   before = tab.stored(:local, "week")
   tab.visit("/?braid=monday-{neat_monday.map(thing => thing.name).join("-")}")
   tab.click(css(".label.tale-sea"))

@@ -1,5 +1,5 @@
 import test_tabs { BrowserTab, css, open_tab }
-import ../helpers { carry, open_saved, played, saved_week, well_played }
+import ../helpers { carry, friday, open_saved, played, saved_week, well_played }
 import ../rules/braid { Braid }
 import ../rules/cast { Thing }
 import ../rules/mornings { Morning }
@@ -47,13 +47,13 @@ fn expect_picture(tab: BrowserTab, picture: Str, troubles: [Trouble]) {
 }
 
 test "the storm still blows and the mast is still down while the captain hangs in the ropes" {
-  tab = open_saved(:friday, [:whale, :cat, :octopus])
+  tab = open_saved(friday, [:whale, :cat, :octopus])
   expect_picture(tab, ".tale-sea .scene", [:storm, :mast, :tangle])
   expect_picture(tab, ".tale-moon .scene", [:chill])
 }
 
 test "the farmer stays in the hayloft, in the dark, while the frost comes and goes" {
-  tab = open_saved(:friday, [:ladder, :cat, :sheep])
+  tab = open_saved(friday, [:ladder, :cat, :sheep])
   expect_picture(tab, ".tale-farm .scene", [:gloom, :hayloft, :frost])
   carry(tab, [:kettle])
   expect_picture(tab, ".tale-farm .scene", [:gloom, :hayloft])
@@ -79,7 +79,7 @@ fn every_combination(tale: Tale) -> Map<List<Trouble>, Braid> {
   var found = Map<List<Trouble>, Braid>()
   var seen = Set<(Tale, List<Thing>, List<Trouble>, List<Trouble>)>()
   var braids = Deque<Braid>()
-  braids.push_back(Braid(:friday))
+  braids.push_back(Braid(friday))
   while braids.pop_front() is some(braid) and not braid.is_done() {
     _ = found.get_or_insert(begun_and_not_mended(braid.strand(tale).lines), braid)
     for thing in braid.left.things + braid.right.things {
@@ -138,5 +138,5 @@ test "each picture in the reader shows its tale as it was when that trouble bega
 
 test "and so does each picture of a well played Friday, and of a careless one" {
   set_time_limit(120s)
-  expect_picture_book(each(well_played(:friday), played(:friday, [0; 15])))
+  expect_picture_book(each(well_played(friday), played(friday, [0; 15])))
 }

@@ -29,7 +29,7 @@ pub fn loose_x(lane: Int) -> Int { center_x + lane * 56 }
 
 pub fn locks(braid: Braid) -> List<Lock> {
   morning = braid.morning
-  var found = [morning.middle, morning.left, morning.right].map(tale => lock(braid, tale, 0))
+  var found = [morning.middle(), morning.left(), morning.right()].map(tale => lock(braid, tale, 0))
   for i, crossing in braid.crossings { found.push(lock(braid, crossing.over, i + 1)) }
   found
 }
@@ -56,9 +56,9 @@ fn lock(braid: Braid, tale: Tale, crossing: Int) -> Lock {
 }
 
 fn lanes_of(braid: Braid, tale: Tale) -> List<Int> {
-  var lane = if tale == braid.morning.left {
+  var lane = if tale == braid.morning.left() {
     -1
-  } else if tale == braid.morning.right {
+  } else if tale == braid.morning.right() {
     1
   } else {
     0

@@ -46,15 +46,15 @@ pub spec fn cargo(crossings: [Crossing]) -> [Thing] { crossings.map(crossing => 
 
 pub fn Braid.new(morning: Morning) -> Braid {
   claim result.morning == morning and result.crossings.is_empty()
-  claim result.left.tale == morning.left and result.right.tale == morning.right
+  claim result.left.tale == morning.left() and result.right.tale == morning.right()
   claim every thing: Thing { result.strand(thing.home).things.has(thing) }
 
   plot = morning.plot()
   Braid {
     morning,
-    left: Strand(morning.left, plot),
-    middle: Strand(morning.middle, plot),
-    right: Strand(morning.right, plot),
+    left: Strand(morning.left(), plot),
+    middle: Strand(morning.middle(), plot),
+    right: Strand(morning.right(), plot),
   }
 }
 

@@ -1,13 +1,13 @@
 // A finished braid as text for an address, such as "monday-ladder-whale-…".
 import ./braid { Braid, cargo }
 import ./cast { Thing }
-import ./mornings { Morning }
+import ./mornings { Morning, Weekday }
 
 // Whether the text names the braid's morning, and then each thing that was carried.
 spec fn spells(text: Str, braid: Braid) -> Bool {
   words = text.parts('-')
   words.size == braid.crossings.size + 1
-    and words[0] == braid.morning.name
+    and words[0] == braid.morning.day.name
     and every i in 0..braid.crossings.size { words[i + 1] == braid.crossings[i].thing.name }
 }
 
@@ -15,7 +15,7 @@ pub fn encode(braid: Braid) -> Text {
   claim if braid.is_done() { spells(result, braid) }
 
   proof names_split_again(braid.carried().map(thing => thing.name))
-  "{braid.morning.name}-{braid.carried().map(thing => thing.name).join("-")}"
+  "{braid.morning.day.name}-{braid.carried().map(thing => thing.name).join("-")}"
 }
 
 // Returns none unless the text is a whole braid that could have been played.
@@ -32,7 +32,7 @@ pub fn decode(text: Str) -> Braid? {
   proof parts_join(day, '-', names)
   prove carried.size == names.parts('-').size
   prove every i in 0..carried.size { names.parts('-')[i] == carried[i].name }
-  morning = try Morning.from_name(day)
+  morning = Morning(1, try Weekday.from_name(day))
   prove every sent: Braid {
     if spells(text, sent) { sent.morning == morning and cargo(sent.crossings) == carried }
   }

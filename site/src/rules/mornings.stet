@@ -1,63 +1,65 @@
-// The five school mornings. Each has more to mend than the last, or more snags to step round.
+// The school mornings. In each week, a day has more to mend than the last, or more snags.
 import ./cast { Tale }
 import ./troubles { Trouble }
 
-// The columns say how the strands lie before the first crossing.
-pub table Morning | label: Str  | left: Tale | middle: Tale | right: Tale {
-  monday          | "Monday"    | :farm      | :moon        | :sea
-  tuesday         | "Tuesday"   | :sea       | :farm        | :moon
-  wednesday       | "Wednesday" | :moon      | :sea         | :farm
-  thursday        | "Thursday"  | :farm      | :sea         | :moon
-  friday          | "Friday"    | :sea       | :moon        | :farm
+pub const week_count = 1
+pub type WeekNumber = Int where 1 <= it <= week_count
+
+pub table Weekday | label: Str {
+  monday          | "Monday"
+  tuesday         | "Tuesday"
+  wednesday       | "Wednesday"
+  thursday        | "Thursday"
+  friday          | "Friday"
 }
 
-pub fn Morning.next(self) -> Morning? { Morning.all.get(Int(self) + 1) }
+pub data Morning { week: WeekNumber, day: Weekday }
+
+pub fn Morning.new(week: WeekNumber, day: Weekday) -> Morning { Morning { week, day } }
+
+pub const morning_count = week_count * 5
+
+pub const all_mornings: List<Morning> =
+  List.filled_by(morning_count, i => Morning(i / 5 + 1, Weekday.all[i % 5]))
+
+// How many mornings of the year come before this one.
+pub fn Morning.index(self) -> Int { (@week - 1) * 5 + Int(@day) }
+
+pub fn Morning.next(self) -> Morning? { all_mornings.get(@index() + 1) }
+
+// How the strands lie before the first crossing.
+pub fn Morning.left(self) -> Tale { timetable[@index()].left }
+pub fn Morning.middle(self) -> Tale { timetable[@index()].middle }
+pub fn Morning.right(self) -> Tale { timetable[@index()].right }
 
 // Lists the farm's troubles in order, then the Moon's, then the sea's, and then the snags.
 pub fn Morning.plot(self) -> List<Trouble> {
   claim result.size <= Trouble.all.size
 
-  parts: List<List<Trouble>> = match self {
-    :monday => [
-      [:drought, :crows, :gloom, :sulk],
-      [:pine, :chill, :boulders, :crack],
-      [:serpent, :leak, :seaweed, :gust],
-      [:hayloft],
-    ]
-    :tuesday => [
-      [:brambles, :paperwork, :sulk, :drought],
-      [:chill, :crack, :boulders, :hunger],
-      [:gust, :seaweed, :serpent, :sandbank],
-      [:frost, :darkness, :mast],
-    ]
-    :wednesday => [
-      [:sulk, :paperwork, :drought, :gloom, :crows],
-      [:snoring, :crack, :hunger, :pine, :chill],
-      [:seaweed, :storm, :gust, :leak, :sandbank],
-      [:hayloft, :thistles, :tangle],
-    ]
-    :thursday => [
-      [:paperwork, :drought, :sulk, :crows, :gloom],
-      [:crack, :chill, :snoring, :pine, :hunger],
-      [:sandbank, :storm, :gust, :seaweed, :serpent],
-      [:frost, :darkness, :thistles, :mast, :tangle],
-    ]
-    :friday => [
-      [:gloom, :crows, :paperwork, :sulk, :brambles, :drought],
-      [:boulders, :crack, :chill, :snoring, :hunger, :pine],
-      [:storm, :gust, :leak, :seaweed, :sandbank, :serpent],
-      [:hayloft, :frost, :darkness, :thistles, :mast, :tangle],
-    ]
-  }
-
-  parts.flat_map(part => part)
+  timetable[@index()].plot
 }
 
-// No trouble comes twice in a morning.
-expect Morning.all.all(morning => Set.of(morning.plot()).size == morning.plot().size)
+data Setting { left: Tale, middle: Tale, right: Tale, plot: List<Trouble> }
+  where left != middle and middle != right and right != left and plot.size <= Trouble.all.size
 
-expect Morning.all.map(morning => morning.plot().count(trouble => trouble.cause is none))
-  == [12, 12, 15, 15, 18]
+// Saves and links hold only what was carried, so a line of this file must never change. Each has
+// the morning's name, how its strands lie, and the four parts of its plot. The build reads it.
+const timetable_text: Str = embed "timetable.txt"
 
-expect Morning.all.map(morning => morning.plot().count(trouble => trouble.cause is not none))
-  == [1, 3, 3, 5, 6]
+type Timetable = List<Setting> where it.size == morning_count
+
+const timetable: Timetable =
+  all_mornings.map(morning => read_setting(morning) else panic("timetable.txt has a mistake"))
+
+fn read_setting(morning: Morning) -> Setting? {
+  line = timetable_text.lines()[morning.index()]
+  (lie, some(troubles)) =
+    (try line.strip_prefix("{morning.week} {morning.day.name} |")).cut('|') else return none
+  [left, middle, right] = lie.words().list().map(Tale.from_name) else return none
+  var plot = List<Trouble>()
+  for name in troubles.words() {
+    if name != "|" { plot.push(try Trouble.from_name(name)) }
+  }
+
+  Setting { left: try left, middle: try middle, right: try right, plot }
+}

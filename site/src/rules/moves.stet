@@ -14,7 +14,7 @@ pub spec fn whereabouts(morning: Morning, carried: [Thing], thing: Thing) -> Tal
 // The strand that carried the last thing is the one that lies in the middle.
 pub spec fn middle_after(morning: Morning, carried: [Thing]) -> Tale {
   opaque
-  last = carried.last() else return morning.middle
+  last = carried.last() else return morning.middle()
   whereabouts(morning, carried[..carried.size - 1], last)
 }
 

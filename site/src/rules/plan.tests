@@ -1,4 +1,4 @@
-import ../helpers { picked, played, well_played }
+import ../helpers { first_week, monday, picked, played, well_played }
 import ./mornings { Morning }
 
 fn finish(braid: Braid) -> Braid {
@@ -9,12 +9,12 @@ fn finish(braid: Braid) -> Braid {
 
 test "every morning can end happily with no twists" {
   set_time_limit(120s)
-  finished = finish(Braid(each(Morning.all)))
+  finished = finish(Braid(each(first_week)))
   expect finished.is_done() and finished.happy_endings() == 3 and finished.twists() == 0
 }
 
 test "she twists the braid when that's the way to save a tale" {
-  var dawdled = Braid.replay(:monday, [:goose; 6]) else panic("refused")
+  var dawdled = Braid.replay(monday, [:goose; 6]) else panic("refused")
   expect finish(dawdled).happy_endings() == 3 and finish(dawdled).twists() > dawdled.twists()
 }
 

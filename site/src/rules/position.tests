@@ -1,4 +1,4 @@
-import ../helpers { played, well_played }
+import ../helpers { first_week, monday, played, well_played }
 import ./mornings { Morning }
 import ./week { prize_for }
 
@@ -20,11 +20,11 @@ test "a position keeps in step with its braid" (morning: Morning, picks: [u8; 15
   expect_in_step(played(morning, picks))
 }
 
-test "and with one that wins a gold star" { expect_in_step(well_played(each(Morning.all))) }
+test "and with one that wins a gold star" { expect_in_step(well_played(each(first_week))) }
 
 test "the order in which things arrived makes no difference to a position" {
-  one = Braid.replay(:monday, [:goose, :goose, :goose, :goose]) else panic("refused")
-  other = Braid(:monday)
+  one = Braid.replay(monday, [:goose, :goose, :goose, :goose]) else panic("refused")
+  other = Braid(monday)
   expect one.strand(:farm).things != other.strand(:farm).things
   expect standing_of(one.strand(:farm)) == standing_of(other.strand(:farm))
 }

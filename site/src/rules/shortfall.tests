@@ -1,4 +1,4 @@
-import ../helpers { played, well_played }
+import ../helpers { first_week, friday, monday, played, well_played }
 import ./braid { Braid }
 import ./mornings { Morning }
 import ./position { position_of }
@@ -6,12 +6,12 @@ import ./week { prize_for }
 
 test "a thing with two of a tale's needs counts once, and one that it has doesn't count" {
   // The sea wants the cloud twice, and has the octopus. The Moon's six needs come in three pairs.
-  friday = position_of(Braid(:friday))
-  expect [shortfall(friday.left), shortfall(friday.middle), shortfall(friday.right)] == [4, 3, 4]
+  start = position_of(Braid(friday))
+  expect [shortfall(start.left), shortfall(start.middle), shortfall(start.right)] == [4, 3, 4]
 }
 
 test "fourteen goose crossings put every heart out of reach" {
-  dawdled = position_of(Braid.replay(:monday, [:goose; 14]) else panic("refused"))
+  dawdled = position_of(Braid.replay(monday, [:goose; 14]) else panic("refused"))
   expect is_out_of_reach(dawdled, 1) and not is_out_of_reach(dawdled, 0)
 }
 
@@ -27,4 +27,4 @@ test "a prize that's won was never out of reach" (morning: Morning, picks: [u8; 
   expect_never_written_off(played(morning, picks))
 }
 
-test "nor was a gold star" { expect_never_written_off(well_played(each(Morning.all))) }
+test "nor was a gold star" { expect_never_written_off(well_played(each(first_week))) }

@@ -3,7 +3,7 @@
 import json { Json }
 import ./braid { Braid }
 import ./cast { Tale, Thing }
-import ./mornings { Morning }
+import ./mornings { Morning, Weekday }
 import ./moves { is_playable }
 
 // A prize is a heart for each happy ending, or a gold star for all three with no twists.
@@ -26,24 +26,24 @@ pub fn prize_for(braid: Braid) -> Prize {
 data Day { carried: List<Thing> = [], best: Prize = 0 }
 Day is Json
 
-pub type Week { pub today: Morning = :monday, days: Map<Morning, Day> = Map() }
+pub type Week { pub today: Weekday = :monday, days: Map<Weekday, Day> = Map() }
 pub Week is Json
 
 pub fn Week.new() -> Week { Week {} }
 
-pub fn Week.best(self, morning: Morning) -> Prize { @days.get(morning)?.best else 0 }
+pub fn Week.best(self, day: Weekday) -> Prize { @days.get(day)?.best else 0 }
 
 // The morning's braid, which starts afresh if what was saved couldn't have been played.
 pub fn Week.braid(self, morning: Morning) -> Braid {
   claim result.morning == morning
-  claim result.crossings.is_empty() or @days.get(morning)?.carried == result.carried()
+  claim result.crossings.is_empty() or @days.get(morning.day)?.carried == result.carried()
 
   // A braid that could have been played is never lost.
-  claim if @days.get(morning) is some(saved) and is_playable(morning, saved.carried) {
+  claim if @days.get(morning.day) is some(saved) and is_playable(morning, saved.carried) {
     result.carried() == saved.carried
   }
 
-  day = @days.get(morning) else return Braid(morning)
+  day = @days.get(morning.day) else return Braid(morning)
   Braid.replay(morning, day.carried) else Braid(morning)
 }
 
@@ -55,26 +55,26 @@ pub fn Week.keep(edit self, braid: Braid, seen: Braid) -> Bool {
   claim if not result { identical(self, old self) }
 
   // Trying a morning again never costs a prize.
-  claim every morning: Morning { @best(morning) >= (old self).best(morning) }
+  claim every day: Weekday { @best(day) >= (old self).best(day) }
 
   // The braid is kept under its own morning, and wins no more and no less than it has earned.
   claim if result {
-    @days.get(braid.morning)?.carried == braid.carried()
-      and @best(braid.morning) == max((old self).best(braid.morning), prize_for(braid))
+    @days.get(braid.morning.day)?.carried == braid.carried()
+      and @best(braid.morning.day) == max((old self).best(braid.morning.day), prize_for(braid))
   }
 
   // It comes back whole.
   claim if result and @braid(braid.morning) returns again { again.carried() == braid.carried() }
 
   // The rest of the week stays as it was.
-  claim every morning: Morning {
-    morning == braid.morning or @days.get(morning) == (old @days).get(morning)
+  claim every day: Weekday {
+    day == braid.morning.day or @days.get(day) == (old @days).get(day)
   }
 
   claim @today == old @today
 
   if @braid(braid.morning).carried() != seen.carried() { return false }
-  best = max(@best(braid.morning), prize_for(braid))
-  @days[braid.morning] = Day { carried: braid.carried(), best }
+  best = max(@best(braid.morning.day), prize_for(braid))
+  @days[braid.morning.day] = Day { carried: braid.carried(), best }
   true
 }

@@ -1,6 +1,5 @@
 import test_tabs { css, open_tab }
-import ../helpers { carry, open_saved, well_played }
-import ../rules/mornings { Morning }
+import ../helpers { carry, first_week, monday, open_saved, well_played }
 
 with test_tabs
 
@@ -43,7 +42,7 @@ test "a click on a strand reads it, and pointing at a passage marks its charm" {
 }
 
 test "a finished braid shows every lock and charm, in order and in its strand's colour" {
-  braid = well_played(each(Morning.all))
+  braid = well_played(each(first_week))
   tab = open_saved(braid.morning, braid.carried())
   expect tab.count(css(".lock")) == 18 and tab.count(css(".charm")) == 15
   for i, lock in weave.locks(braid) {
@@ -60,7 +59,7 @@ test "a finished braid shows every lock and charm, in order and in its strand's 
 }
 
 test "the end of the braid stays in view while a tale is read in a short window" {
-  tab = open_saved(:monday, well_played(:monday).carried())
+  tab = open_saved(monday, well_played(monday).carried())
   tab.resize(1100, 620)
   tab.scroll_by(css("#passage-0"), 0.0, 400.0)
   bow = tab.bounding_box(css(".bow"))
@@ -69,7 +68,7 @@ test "the end of the braid stays in view while a tale is read in a short window"
 
 test "the whole braid fits in a window of any shape" {
   set_time_limit(120s)
-  tab = open_saved(:monday, well_played(:monday).carried())
+  tab = open_saved(monday, well_played(monday).carried())
   for width in [320, 719, 720, 1149, 1150, 1920] {
     for height in [320, 620, 1080] {
       tab.resize(width, height)

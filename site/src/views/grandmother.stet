@@ -52,6 +52,6 @@ view UnbraidButtons() {
 view BellButtons() {
   <button on.click={sharing.copy_link(game.braid)}><Icon name={icons.link}/>"Copy link"</button>
   if game.braid.morning.next() is some(next) {
-    <button class="primary" on.click={game.go_to(next)}>"On to {next.label}"</button>
+    <button class="primary" on.click={game.go_to(next)}>"On to {next.day.label}"</button>
   }
 }

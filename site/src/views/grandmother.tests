@@ -1,7 +1,8 @@
 import test_tabs { BrowserTab, css, open_tab, wait }
-import ../helpers { carry, neat_monday, open_saved, well_played }
+import ../helpers {
+  carry, first_week, friday, monday, neat_monday, open_saved, thursday, well_played,
+}
 import ../rules/cast { Thing }
-import ../rules/mornings { Morning }
 
 with test_tabs
 
@@ -51,7 +52,7 @@ test "starting over asks first" {
 
 test "undo retraces any morning's braid, and spares its prize" {
   set_time_limit(120s)
-  morning = each(Morning.all)
+  morning = each(first_week)
   tab = open_saved(morning, [])
   var shown = List<List<Text>>()
   for thing in well_played(morning).carried() {
@@ -64,11 +65,11 @@ test "undo retraces any morning's braid, and spares its prize" {
     expect tab.texts(css(".tale")) == cards
   }
 
-  expect tab.attribute(css("#prize-{morning.name}"), "aria-label") == "a gold star"
+  expect tab.attribute(css("#prize-{morning.day.name}"), "aria-label") == "a gold star"
 }
 
 test "starting over combs out this morning's braid, and no other" {
-  tab = open_saved(:monday, [:ladder, :whale])
+  tab = open_saved(monday, [:ladder, :whale])
   tab.click("Tuesday")
   carry(tab, [:cat])
   tab.click("Start over")
@@ -80,7 +81,7 @@ test "starting over combs out this morning's braid, and no other" {
 
 test "the bell opens the tale that was given the last thing, and leads on to the next morning" {
   day = each(0..5)
-  braid = well_played(Morning.all[day])
+  braid = well_played(first_week[day])
   tab = open_saved(braid.morning, braid.carried())
   expect tab.texts(css("[aria-selected=true] b")) == [braid.crossings[14].under.title]
   onward = ["On to Tuesday", "On to Wednesday", "On to Thursday", "On to Friday", ""]
@@ -105,7 +106,7 @@ test "her hints keep their promise" {
 }
 
 test "one hint never promises less than the last" {
-  tab = open_saved(:friday, [:sheep, :star, :lighthouse])
+  tab = open_saved(friday, [:sheep, :star, :lighthouse])
   for _ in 0..2 {
     tab.click("Hint")
     expect tab.has_text(css(".speech"), "I can see 3 happy endings that way.")
@@ -115,7 +116,7 @@ test "one hint never promises less than the last" {
 }
 
 test "a hint promises no more than can still be won" {
-  tab = open_saved(:monday, neat_monday[..7] + List.filled(7, Thing.owl))
+  tab = open_saved(monday, neat_monday[..7] + List.filled(7, Thing.owl))
   tab.click("Hint")
   expect tab.has_text(css(".speech"), "I can see 1 happy ending that way.")
   tab.click(css(".hinted"))
@@ -133,7 +134,7 @@ test "a hint goes when the braid changes under it" {
 }
 
 test "she carries on braiding when all three are mended early" {
-  tab = open_saved(:monday, neat_monday[..14])
+  tab = open_saved(monday, neat_monday[..14])
   expect tab.has_text(css(".speech"), "All three mended") and tab.count(css(".thing")) == 12
 }
 
@@ -145,7 +146,7 @@ test "she owns up when it's too late for a happy ending" {
 }
 
 test "she sees the happy endings again once a hopeless braid is combed out" {
-  tab = open_saved(:monday, [:goose; 14])
+  tab = open_saved(monday, [:goose; 14])
   tab.click("Hint")
   tab.click("Start over")
   tab.click("Comb it out")
@@ -168,7 +169,7 @@ fn follow_hints_to_the_bell(tab: BrowserTab) {
 
 test "after Friday's octopus she sees all three happy endings, but no gold star" {
   set_time_limit(120s)
-  tab = open_saved(:friday, [:octopus])
+  tab = open_saved(friday, [:octopus])
   expect ["ladder", "goose", "honeypot"]
     .map(noun => "If it were me, I’d carry the {noun}. I can see 3 happy endings that way.")
     .has(ask(tab))
@@ -180,19 +181,19 @@ const gold_promise = "I can see 3 happy endings that way. The gold star can be w
 
 test "of the things that keep Thursday's gold star, she names the one that mends something" {
   set_time_limit(120s)
-  tab = open_saved(:thursday, [:sheep, :cloud])
+  tab = open_saved(thursday, [:sheep, :cloud])
   expect ask(tab) == "If it were me, I’d carry the sheep. {gold_promise}"
   follow_hints_to_the_bell(tab)
   expect tab.attribute(css("#prize-thursday"), "aria-label") == "a gold star"
 }
 
 test "she finds the one happy ending that's left in a muddled Friday" {
-  tab = open_saved(:friday, [:octopus, :goose, :octopus, :goose, :octopus, :star, :kettle, :sheep])
+  tab = open_saved(friday, [:octopus, :goose, :octopus, :goose, :octopus, :star, :kettle, :sheep])
   expect ask(tab) == "If it were me, I’d carry the kettle. I can see 1 happy ending that way."
 }
 
 test "a hopeless Monday has a gold star in it again once it's combed out" {
-  tab = open_saved(:monday, [:goose; 14])
+  tab = open_saved(monday, [:goose; 14])
   expect ask(tab)
     == "If it were me, I’d carry the lighthouse. But I can’t see a happy ending from here, unless we undo a little."
   tab.click("Start over")
@@ -204,7 +205,7 @@ test "a hopeless Monday has a gold star in it again once it's combed out" {
 
 test "asking and undoing don't change the hint that a braid gets" {
   set_time_limit(120s)
-  tab = open_saved(:friday, [:sheep, :star, :lighthouse])
+  tab = open_saved(friday, [:sheep, :star, :lighthouse])
   tab.click("Hint")
   tab.click(css(".hinted"))
   wait(1s)
@@ -219,6 +220,6 @@ test "asking and undoing don't change the hint that a braid gets" {
 
 test "the hardest hint of the week is right too" {
   set_time_limit(120s)
-  tab = open_saved(:friday, [:lighthouse, :star])
+  tab = open_saved(friday, [:lighthouse, :star])
   expect ask(tab).ends_with("I can see 2 happy endings that way.")
 }

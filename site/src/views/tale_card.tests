@@ -1,7 +1,6 @@
 import test_tabs { BrowserTab, css }
-import ../helpers { carry, open_saved, played, well_played }
+import ../helpers { carry, first_week, friday, open_saved, played, well_played }
 import ../rules/braid { Braid }
-import ../rules/mornings { Morning }
 import ../words/listener { expect_told_truly }
 
 with test_tabs
@@ -64,12 +63,12 @@ fn latest(tab: BrowserTab, tale: Tale) -> List<Text> {
 
 test "the cards show and tell all of a well played morning" {
   set_time_limit(120s)
-  follow_on_the_cards(well_played(each(Morning.all)))
+  follow_on_the_cards(well_played(each(first_week)))
 }
 
 test "and all of a careless one, whose snags pile up" {
   set_time_limit(120s)
-  follow_on_the_cards(played(:friday, [0, 5, 1, 4, 0, 6, 2, 3, 0, 7, 1, 5, 0, 4, 2]))
+  follow_on_the_cards(played(friday, [0, 5, 1, 4, 0, 6, 2, 3, 0, 7, 1, 5, 0, 4, 2]))
 }
 
 // Each of the `inner` elements lies within the `outer` one that's at the same place in its list.
@@ -84,7 +83,7 @@ fn expect_inside(tab: BrowserTab, inner: Str, outer: Str) {
 
 test "the cards have room for their words, however wide the window is" {
   set_time_limit(120s)
-  tab = open_saved(:friday, [:ladder, :lighthouse, :star])
+  tab = open_saved(friday, [:ladder, :lighthouse, :star])
   for width in [320, 340, 360, 414, 719, 720, 900, 1149, 1150, 1600] {
     tab.resize(width, 800)
     expect_inside(tab, ".tale h2 span", ".tale h2")

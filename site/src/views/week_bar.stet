@@ -1,33 +1,34 @@
 // The five mornings, each with the best that has been made of it.
 import icons { Icon }
 import ../game
-import ../rules/mornings { Morning }
+import ../rules/mornings { Morning, Weekday }
 import ../rules/week { Prize, gold_star }
 
 pub view WeekBar() {
   <nav aria-label="Mornings">
-    for morning in Morning.all {
+    for day in Weekday.all {
+      morning = Morning(game.braid.morning.week, day)
       <button
-        aria-label={morning.label}
-        aria-describedby="prize-{morning.name}"
+        aria-label={day.label}
+        aria-describedby="prize-{day.name}"
         aria-pressed={game.braid.morning == morning}
         on.click={game.go_to(morning)}
       >
-        <span>{morning.label[..3]}<span class="wide-only">{morning.label[3..]}</span></span>
-        <PrizeMarks morning={morning} prize={game.progress.best(morning)}/>
+        <span>{day.label[..3]}<span class="wide-only">{day.label[3..]}</span></span>
+        <PrizeMarks day={day} prize={game.progress.best(day)}/>
       </button>
     }
   </nav>
 }
 
-view PrizeMarks(morning: Morning, prize: Prize) {
+view PrizeMarks(day: Weekday, prize: Prize) {
   words: Text = if prize == gold_star {
     "a gold star"
   } else {
     prize.with_noun("happy ending", "happy endings")
   }
 
-  <span id="prize-{morning.name}" class="prize" role="img" aria-label={words}>
+  <span id="prize-{day.name}" class="prize" role="img" aria-label={words}>
     if prize == gold_star {
       <Icon name={icons.star} class="star"/>
     } else {

@@ -1,5 +1,5 @@
 import test_tabs { BrowserTab, css, open_tab, wait }
-import ../helpers { carry, neat_monday, open_saved, saved_week }
+import ../helpers { carry, monday, neat_monday, open_saved, saved_week }
 import ../rules/cast { Thing }
 
 with test_tabs
@@ -51,7 +51,7 @@ fn monday_with(happy_endings: Int, is_twisted: Bool) -> List<Thing> {
 test "only three happy endings with no twists win a gold star, and any others win hearts" {
   (happy_endings, is_twisted) = (each(0..4), each(false, true))
   carried = monday_with(happy_endings, is_twisted)
-  tab = open_saved(:monday, carried[..14])
+  tab = open_saved(monday, carried[..14])
   carry(tab, carried[14..])
   expect tab.texts(css(".label small")).count(label => label == "ends happily") == happy_endings
   expect tab.has_text(css(".count"), "· 0 twists") == not is_twisted
@@ -101,8 +101,8 @@ test "starting over spares a morning that another tab has turned to meanwhile" {
 }
 
 test "a tab that slept through another's crossings doesn't erase them" {
-  tab = open_saved(:monday, [:ladder])
-  tab.store(:local, "week", saved_week(:monday, neat_monday[..13]), is_heard: false)
+  tab = open_saved(monday, [:ladder])
+  tab.store(:local, "week", saved_week(monday, neat_monday[..13]), is_heard: false)
   carry(tab, [:whale])
   tab.reload()
   expect tab.texts(css(".count")) == ["13 of 15 crossings · 0 twists"]
@@ -116,8 +116,8 @@ test "whatever is pressed in a sleeping tab, it wakes to the braid that's saved"
     each(neat_monday[..13], neat_monday[..1], [Thing.ladder, Thing.whale][..], neat_monday[..])
   presses =
     each(["Carry the owl"][..], ["Undo"][..], ["Start over", "Comb it out"][..], ["Monday"][..])
-  tab = open_saved(:monday, neat_monday[..2])
-  tab.store(:local, "week", saved_week(:monday, newer), is_heard: false)
+  tab = open_saved(monday, neat_monday[..2])
+  tab.store(:local, "week", saved_week(monday, newer), is_heard: false)
   for label in presses { tab.click(label) }
   expect_charms(tab, newer)
   expect tab.has_text(css("body"), "changed in another tab") == (presses[0] != "Monday")
@@ -160,7 +160,7 @@ test "a braid can still be made when there's no room to save it" {
 }
 
 test "crossings that there was no room for aren't taken for another tab's" {
-  tab = open_saved(:monday, neat_monday[..1])
+  tab = open_saved(monday, neat_monday[..1])
   tab.set_storage_full(true)
   carry(tab, neat_monday[1..4])
   tab.click("Undo")

@@ -1,4 +1,4 @@
-import ../helpers { played, well_played }
+import ../helpers { first_week, monday, played, well_played }
 import ../rules/braid { Braid }
 import ../rules/mornings { Morning }
 import ./listener { expect_told_truly }
@@ -12,7 +12,7 @@ fn expect_all_told_truly(braid: Braid) {
 }
 
 test "a tale is told only at the crossings that touch it" {
-  braid = Braid.replay(:monday, [:ladder, :lighthouse, :cloud]) else panic("refused")
+  braid = Braid.replay(monday, [:ladder, :lighthouse, :cloud]) else panic("refused")
   expect passages(braid.strand(:farm)).map(passage => passage.crossing) == [0, 1, 2]
   expect passages(braid.strand(:moon)).map(passage => passage.crossing) == [0, 1, 3]
   expect words_of(passages(braid.strand(:farm))[2]) == [
@@ -23,7 +23,7 @@ test "a tale is told only at the crossings that touch it" {
 }
 
 test "a second visit isn't told as if it were the first" {
-  braid = Braid.replay(:monday, [:goose, :goose, :goose]) else panic("refused")
+  braid = Braid.replay(monday, [:goose, :goose, :goose]) else panic("refused")
   expect passages(braid.strand(:farm))[1..].flat_map(words_of) == [
     "The goose took offence at nothing at all, and went flapping off to Midnight Hill.",
     "Home came the goose, full of tales about Midnight Hill.",
@@ -58,7 +58,7 @@ test "a reader of one strand can tell who came, went and helped" (
 
 // Random games seldom get as far as a tale's last troubles.
 test "so can a reader of a tale that ends happily" {
-  braid = well_played(each(Morning.all))
+  braid = well_played(each(first_week))
   expect braid.happy_endings() == 3
   expect_all_told_truly(braid)
 }
