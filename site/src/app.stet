@@ -21,8 +21,11 @@ view Page() {
       <div class="telling">
         if game.is_save_unreadable {
           <p class="alert warning">
-            "Your saved braids couldn't be read, so the week starts afresh."
+            "Your saved braids couldn’t be read, so the week starts afresh."
           </p>
+        }
+        if game.has_save_failed {
+          <p class="alert danger" role="alert">"Your changes couldn't be saved on this device."</p>
         }
         if sharing.is_link_broken {
           <p class="alert warning">"That link’s braid has come undone, so here is your own."</p>

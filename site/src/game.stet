@@ -1,4 +1,4 @@
-// The page's state, and the only code that changes it.
+// The game as it stands, and all that the player can do to it.
 import storage
 import widgets/dialog
 import widgets/toasts
@@ -7,17 +7,21 @@ import ./rules/cast { Tale, Thing }
 import ./rules/mornings { Morning }
 import ./rules/outlook { outlook }
 import ./rules/plan { Hint, hint_for }
-import ./rules/week { Week }
+import ./saves
 import ./sharing
 
 // This is as long as the cards take to change places, in tale_card.css.
 const crossing_time = 600ms
 
-live saved = storage.slot("week", Week(), on.outside_change: look_afresh())
+// This is saved apart from the weeks, so that turning to an unreadable one doesn't replace it.
+live place =
+  storage.slot<Morning?>("morning", none, shows_notice: false, on.outside_change: look_afresh())
+live other_tabs = storage.watch("week", on.outside_change: if saves.read_again() { look_afresh() })
 
-pub live progress = @saved.value
-pub live is_save_unreadable = @saved.is_unreadable
-pub live braid = sharing.visitor else @progress.braid(Morning(1, @progress.today))
+live today = @place.value else Morning(1, saves.year.save(1).week.today)
+pub live braid = sharing.visitor else saves.year.braid(@today)
+pub live is_save_unreadable = saves.year.save(@braid.morning.week).is_unreadable
+pub live has_save_failed = @place.has_failed or saves.has_failed
 
 // The thing that has the pointer or the focus.
 var considered: Thing? = none
@@ -86,12 +90,15 @@ pub fn ask_for_hint() {
 pub fn go_to(morning: Morning) {
   look_afresh()
   sharing.leave_link()
-  @saved.change(it => it.today = morning.day)
+  @place.set(morning)
+  saves.catch_up()
 }
 
 fn keep(next: Braid, seen: Braid) {
   sharing.leave_link()
-  if not @saved.change(it => it.keep(next, seen)) {
+  @place.read_again()
+  if @place.has_failed { @place.set(@today) }
+  if not saves.keep(next, seen) {
     look_afresh()
     toasts.show("This braid has been changed in another tab, so here it is as it stands.")
   }

@@ -1,4 +1,4 @@
-// Links to finished braids. One that's opened is only read, and leaves the saved week alone.
+// Links to finished braids. One that's opened is only read, and leaves the saved year alone.
 import browser
 import router
 import widgets/toasts

@@ -45,7 +45,7 @@ test "reading a friend's braid saves nothing" {
   tab.click(css(".label.tale-sea"))
   tab.click(css(".charm [data-thing=ladder]"))
   expect tab.texts(css(".buttons button")) == ["Braid your own"] and tab.count(css(".thing")) == 0
-  expect tab.stored(:local, "week") == before
+  expect tab.stored(:local, "week") == before and tab.stored(:local, "morning") is none
 }
 
 test "a link that was cut short says so" {

@@ -1,9 +1,11 @@
 // The school mornings. In each week, a day has more to mend than the last, or more snags.
+import json { Json }
 import ./cast { Tale }
 import ./troubles { Trouble }
 
 pub const week_count = 1
 pub type WeekNumber = Int where 1 <= it <= week_count
+pub const all_weeks: List<WeekNumber> = List.filled_by(week_count, i => WeekNumber(i + 1))
 
 pub table Weekday | label: Str {
   monday          | "Monday"
@@ -14,6 +16,7 @@ pub table Weekday | label: Str {
 }
 
 pub data Morning { week: WeekNumber, day: Weekday }
+pub Morning is Json
 
 pub fn Morning.new(week: WeekNumber, day: Weekday) -> Morning { Morning { week, day } }
 

@@ -1,4 +1,4 @@
-// What's saved between visits. A braid is kept as the things that it carried, and is braided again
+// What's saved of one week. A braid is kept as the things that it carried, and is braided again
 // by the rules when it's read, so nothing in storage can break them.
 import json { Json }
 import ./braid { Braid }
@@ -26,8 +26,9 @@ pub fn prize_for(braid: Braid) -> Prize {
 data Day { carried: List<Thing> = [], best: Prize = 0 }
 Day is Json
 
-pub type Week { pub today: Weekday = :monday, days: Map<Weekday, Day> = Map() }
-pub Week is Json
+// `today` is the morning that the page was on when there was just one week. It's only read now.
+pub type Week { pub readonly today: Weekday = :monday, days: Map<Weekday, Day> = Map() }
+pub Week is Json { is_saved = true }
 
 pub fn Week.new() -> Week { Week {} }
 

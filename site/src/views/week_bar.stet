@@ -3,6 +3,7 @@ import icons { Icon }
 import ../game
 import ../rules/mornings { Morning, Weekday }
 import ../rules/week { Prize, gold_star }
+import ../saves
 
 pub view WeekBar() {
   <nav aria-label="Mornings">
@@ -15,7 +16,7 @@ pub view WeekBar() {
         on.click={game.go_to(morning)}
       >
         <span>{day.label[..3]}<span class="wide-only">{day.label[3..]}</span></span>
-        <PrizeMarks day={day} prize={game.progress.best(day)}/>
+        <PrizeMarks day={day} prize={saves.year.best(morning)}/>
       </button>
     }
   </nav>

@@ -171,7 +171,35 @@ test "crossings that there was no room for aren't taken for another tab's" {
   expect_charms(tab, neat_monday[..4])
 }
 
-const lost_week = "Your saved braids couldn't be read, so the week starts afresh."
+const not_saved = "Your changes couldn't be saved on this device."
+
+test "the page says when there's no room, and saves everything once there is" {
+  tab = open_tab("/")
+  tab.click("Friday")
+  tab.set_storage_full(true)
+  tab.click("Monday")
+  expect tab.texts(css(".alert")) == [not_saved]
+  carry(tab, [:ladder])
+  expect tab.texts(css(".alert")) == [not_saved]
+  expect_charms(tab, [:ladder])
+
+  tab.set_storage_full(false)
+  press = each("Carry the whale", "Monday")
+  tab.click(press)
+  expect tab.count(css(".alert")) == 0
+  tab.reload()
+  expect tab.attribute("Monday", "aria-pressed") == "true"
+  expect_charms(tab, if press == "Monday" { [:ladder] } else { [:ladder, :whale] })
+}
+
+test "all tabs show the same morning, and a hint doesn't follow them there" {
+  (first, second) = (open_tab("/"), open_tab("/"))
+  first.click("Hint")
+  second.click("Tuesday")
+  expect first.attribute("Tuesday", "aria-pressed") == "true" and first.count(css(".hinted")) == 0
+}
+
+const lost_week = "Your saved braids couldn’t be read, so the week starts afresh."
 
 fn open_stored(week: Str) -> BrowserTab {
   tab = open_tab("/")
@@ -210,22 +238,23 @@ test "it doesn't say so on a first visit, or of a week that can be read" {
   expect tab.attribute(css("#prize-friday"), "aria-label") == "a gold star"
 }
 
-test "it says so whatever is wrong with the week, until any tab saves anything" {
+test "it says so whatever is wrong with the week, until any tab saves one of its braids" {
   set_time_limit(120s)
   tab = open_stored(
     each("", "\{", "null", `{"today":"sunday"}`, `{"days":[["monday",{"best":5}]]}`)
   )
   other = open_tab("/")
   expect tab.is_visible(lost_week) and other.is_visible(lost_week)
-  other.click(each("Tuesday", "Carry the ladder"))
-  wait(1s)
+  other.click("Tuesday")
+  expect tab.is_visible(lost_week) and other.is_visible(lost_week)
+  carry(other, [:cat])
   expect not tab.is_visible(lost_week) and not other.is_visible(lost_week)
 }
 
 test "it goes on saying so while the unreadable week is still the one that's saved" {
   tab = open_stored(week_with("dragon"))
 
-  // It's Monday already, so there's nothing to save.
+  // Turning to a morning saves no braid.
   tab.click("Monday")
   expect tab.stored(:local, "week") == week_with("dragon") and tab.is_visible(lost_week)
   tab.set_storage_full(true)
