@@ -16,6 +16,7 @@ const crossing_time = 600ms
 // This is saved apart from the weeks, so that turning to an unreadable one doesn't replace it.
 live place =
   storage.slot<Morning?>("morning", none, shows_notice: false, on.outside_change: look_afresh())
+
 live other_tabs = storage.watch("week", on.outside_change: if saves.read_again() { look_afresh() })
 
 live today = @place.value else Morning(1, saves.year.save(1).week.today)

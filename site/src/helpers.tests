@@ -1,6 +1,7 @@
 import test_tabs { BrowserTab, open_tab, wait }
 import ./rules/braid { Braid }
 import ./rules/cast { Tale, Thing }
+import ./rules/gold { gold_braids }
 import ./rules/mornings { Morning }
 
 // The mornings of week 1.
@@ -74,25 +75,5 @@ fn troubles_left(braid: Braid) -> Int { Tale.all.sum(tale => braid.strand(tale).
 
 // A braid that wins the morning's gold star.
 pub fn well_played(morning: Morning) -> Braid {
-  carried: List<Thing> = match morning.day {
-    :monday => neat_monday
-    :tuesday => [
-      :cat, :kettle, :goose, :owl, :octopus, :cat, :cloud, :lighthouse, :honeypot, :star, :whale,
-      :ladder, :kettle, :honeypot, :cloud,
-    ]
-    :wednesday => [
-      :star, :goose, :whale, :owl, :honeypot, :lighthouse, :cloud, :sheep, :octopus, :cat, :ladder,
-      :cloud, :goose, :whale, :kettle,
-    ]
-    :thursday => [
-      :owl, :honeypot, :octopus, :cloud, :sheep, :kettle, :cat, :goose, :cloud, :sheep, :ladder,
-      :cat, :honeypot, :octopus, :lighthouse,
-    ]
-    :friday => [
-      :ladder, :lighthouse, :owl, :honeypot, :kettle, :cloud, :sheep, :octopus, :cat, :goose, :cat,
-      :honeypot, :lighthouse, :cloud, :star,
-    ]
-  }
-
-  Braid.replay(morning, carried) else panic("refused")
+  Braid.replay(morning, gold_braids[morning.index()]) else panic("refused")
 }
