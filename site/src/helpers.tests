@@ -1,3 +1,4 @@
+import json
 import test_tabs { BrowserTab, open_tab, wait }
 import ./rules/braid { Braid }
 import ./rules/cast { Tale, Thing }
@@ -11,6 +12,12 @@ pub const wednesday = Morning(1, :wednesday)
 pub const thursday = Morning(1, :thursday)
 pub const friday = Morning(1, :friday)
 pub const first_week = [monday, tuesday, wednesday, thursday, friday]
+
+// Page tests are too slow to try the whole year, so they add a day from each of five later weeks.
+pub const some_mornings = first_week[..] + [
+  Morning(2, :monday), Morning(11, :tuesday), Morning(23, :wednesday), Morning(34, :thursday),
+  Morning(40, :friday),
+]
 
 // Carries each thing in turn, and waits for the cards to settle.
 pub fn carry(tab: BrowserTab, things: [Thing]) {
@@ -30,8 +37,15 @@ pub fn saved_week(morning: Morning, carried: [Thing]) -> Text {
 // Opens the page on a saved braid, which is quicker than clicking through it.
 pub fn open_saved(morning: Morning, carried: [Thing]) -> BrowserTab {
   tab = open_tab("/")
-  tab.store(:local, "week", saved_week(morning, carried))
+  tab.store(:local, week_key(morning.week), saved_week(morning, carried))
+
+  // Week 1 is left as it was saved before there were others.
+  if morning.week > 1 { tab.store(:local, "morning", json.encode(morning)) }
   tab
+}
+
+pub fn week_key(week: Int) -> Text {
+  if week == 1 { "week" } else { "week-{week}" }
 }
 
 // Ends all three of Monday's tales happily, with no twists.

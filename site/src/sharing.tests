@@ -1,5 +1,5 @@
 import test_tabs { css, open_tab }
-import ./helpers { carry, first_week, neat_monday, open_saved, played, tuesday }
+import ./helpers { carry, neat_monday, open_saved, played, some_mornings, tuesday }
 
 with test_tabs
 
@@ -25,7 +25,7 @@ test "a friend reads the same braid from its link, and keeps their own" {
 }
 
 test "a link opens the morning that it was made on" {
-  morning = each(first_week)
+  morning = each(some_mornings)
   tab = open_saved(morning, played(morning, [5; 15]).carried())
   tab.click("Copy link")
   (_, some(query)) = (tab.copied() else "").cut('?') else panic("the link has no query")

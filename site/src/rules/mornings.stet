@@ -1,9 +1,9 @@
-// The school mornings. In each week, a day has more to mend than the last, or more snags.
+// The mornings of the school year. Each weekday has more to mend than the last, or more snags.
 import json { Json }
 import ./cast { Tale }
 import ./troubles { Trouble }
 
-pub const week_count = 1
+pub const week_count = 40
 pub type WeekNumber = Int where 1 <= it <= week_count
 pub const all_weeks: List<WeekNumber> = List.filled_by(week_count, i => WeekNumber(i + 1))
 

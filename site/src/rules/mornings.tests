@@ -1,3 +1,5 @@
+import codec
+import sha256
 import ../helpers { hastily_played }
 import ./week { gold_star, prize_for }
 
@@ -22,6 +24,27 @@ test "each weekday has its number of troubles and snags, and none comes twice in
 test "no tale has the same list of troubles on two mornings" {
   tale = each(Tale.all)
   expect Set.of(all_mornings.map(morning => troubles_of(morning, tale))).size == morning_count
+}
+
+test "each weekday has all six ways for the strands to lie" {
+  day = each(Weekday.all)
+  mornings = all_weeks.map(week => Morning(week, day))
+  expect Set.of(mornings.map(it => (it.left(), it.middle(), it.right()))).size == 6
+}
+
+test "Mondays use each of the six snags" {
+  expect Set.of(all_weeks.flat_map(week => snags_of(Morning(week, :monday)))).size == 6
+}
+
+// If this fails, people's saved braids and links would tell other tales. Put the morning back.
+test "no morning has changed since the year was made" {
+  year = all_mornings.map(it => {
+    tales = [it.left(), it.middle(), it.right()].map(tale => tale.name)
+    (tales + it.plot().map(trouble => trouble.name)).join(" ")
+  })
+
+  expect codec.hex(sha256.sha256(year.join("\n")))
+    == "dd044f1cdb757af1f307017546aed0ede40d5ef5bdff53bf1ff0a0cbe8db5c45"
 }
 
 test "a hasty player wins the gold star on every Monday and Tuesday, and on no other day" {

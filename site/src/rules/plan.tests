@@ -1,5 +1,5 @@
 import ../helpers { first_week, monday, picked, played, well_played }
-import ./mornings { Morning }
+import ./mornings { Morning, all_mornings }
 
 fn finish(braid: Braid) -> Braid {
   var finished = copy braid
@@ -9,7 +9,7 @@ fn finish(braid: Braid) -> Braid {
 
 test "every morning can end happily with no twists" {
   set_time_limit(120s)
-  finished = finish(Braid(each(first_week)))
+  finished = finish(Braid(each(all_mornings)))
   expect finished.is_done() and finished.happy_endings() == 3 and finished.twists() == 0
 }
 

@@ -1,5 +1,5 @@
 import ../helpers { first_week, monday, played, well_played }
-import ./mornings { Morning }
+import ./mornings { Morning, all_mornings }
 import ./week { prize_for }
 
 fn expect_in_step(whole: Braid) {
@@ -20,7 +20,7 @@ test "a position keeps in step with its braid" (morning: Morning, picks: [u8; 15
   expect_in_step(played(morning, picks))
 }
 
-test "and with one that wins a gold star" { expect_in_step(well_played(each(first_week))) }
+test "and with one that wins a gold star" { expect_in_step(well_played(each(all_mornings))) }
 
 test "the order in which things arrived makes no difference to a position" {
   one = Braid.replay(monday, [:goose, :goose, :goose, :goose]) else panic("refused")

@@ -1,6 +1,6 @@
 import ../helpers { first_week, friday, monday, played, well_played }
 import ./braid { Braid }
-import ./mornings { Morning }
+import ./mornings { Morning, all_mornings }
 import ./position { position_of }
 import ./week { prize_for }
 
@@ -27,4 +27,4 @@ test "a prize that's won was never out of reach" (morning: Morning, picks: [u8; 
   expect_never_written_off(played(morning, picks))
 }
 
-test "nor was a gold star" { expect_never_written_off(well_played(each(first_week))) }
+test "nor was a gold star" { expect_never_written_off(well_played(each(all_mornings))) }

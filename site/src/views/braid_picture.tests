@@ -1,5 +1,5 @@
 import test_tabs { css, open_tab }
-import ../helpers { carry, first_week, monday, open_saved, well_played }
+import ../helpers { carry, monday, open_saved, some_mornings, well_played }
 
 with test_tabs
 
@@ -42,7 +42,7 @@ test "a click on a strand reads it, and pointing at a passage marks its charm" {
 }
 
 test "a finished braid shows every lock and charm, in order and in its strand's colour" {
-  braid = well_played(each(first_week))
+  braid = well_played(each(some_mornings))
   tab = open_saved(braid.morning, braid.carried())
   expect tab.count(css(".lock")) == 18 and tab.count(css(".charm")) == 15
   for i, lock in weave.locks(braid) {

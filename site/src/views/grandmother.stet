@@ -52,6 +52,8 @@ view UnbraidButtons() {
 view BellButtons() {
   <button on.click={sharing.copy_link(game.braid)}><Icon name={icons.link}/>"Copy link"</button>
   if game.braid.morning.next() is some(next) {
-    <button class="primary" on.click={game.go_to(next)}>"On to {next.day.label}"</button>
+    <button class="primary" on.click={game.go_to(next)}>
+      if next.day == :monday { "On to week {next.week}" } else { "On to {next.day.label}" }
+    </button>
   }
 }

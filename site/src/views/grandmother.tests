@@ -1,6 +1,6 @@
 import test_tabs { BrowserTab, css, open_tab, wait }
 import ../helpers {
-  carry, first_week, friday, monday, neat_monday, open_saved, thursday, well_played,
+  carry, first_week, friday, monday, neat_monday, open_saved, some_mornings, thursday, well_played,
 }
 import ../rules/cast { Thing }
 
@@ -80,12 +80,16 @@ test "starting over combs out this morning's braid, and no other" {
 }
 
 test "the bell opens the tale that was given the last thing, and leads on to the next morning" {
-  day = each(0..5)
-  braid = well_played(first_week[day])
+  day = each(0..10)
+  braid = well_played(some_mornings[day])
   tab = open_saved(braid.morning, braid.carried())
   expect tab.texts(css("[aria-selected=true] b")) == [braid.crossings[14].under.title]
-  onward = ["On to Tuesday", "On to Wednesday", "On to Thursday", "On to Friday", ""]
+  onward = [
+    "On to Tuesday", "On to Wednesday", "On to Thursday", "On to Friday", "On to week 2",
+    "On to Tuesday", "On to Wednesday", "On to Thursday", "On to Friday", "",
+  ]
   expect tab.texts(css(".buttons .primary")).join("") == onward[day]
+  expect tab.has_text(css(".speech"), "myself. And now it’s the holidays!") == (day == 9)
 }
 
 test "her hints keep their promise" {

@@ -1,5 +1,5 @@
 import test_tabs { BrowserTab, css, open_tab }
-import ../helpers { carry, first_week, neat_monday, open_saved, played, well_played }
+import ../helpers { carry, neat_monday, open_saved, played, some_mornings, well_played }
 import ../rules/braid { Braid }
 import ../rules/mornings { Morning }
 import ../words/listener { expect_told_truly }
@@ -101,7 +101,7 @@ test "each strand of any braid shows every arrival, departure and rescue" (
 
 test "so does each strand of a well played morning, halfway and at the bell" {
   set_time_limit(120s)
-  morning = each(first_week)
+  morning = each(some_mornings)
   carried = well_played(morning).carried()[..each(8, 15)]
   braid = Braid.replay(morning, carried) else panic("refused")
   expect_whole_tales(open_saved(morning, carried), braid)

@@ -1,5 +1,5 @@
 import test_tabs { BrowserTab, css }
-import ../helpers { carry, first_week, friday, open_saved, played, well_played }
+import ../helpers { carry, friday, open_saved, played, some_mornings, well_played }
 import ../rules/braid { Braid }
 import ../words/listener { expect_told_truly }
 
@@ -63,7 +63,7 @@ fn latest(tab: BrowserTab, tale: Tale) -> List<Text> {
 
 test "the cards show and tell all of a well played morning" {
   set_time_limit(120s)
-  follow_on_the_cards(well_played(each(first_week)))
+  follow_on_the_cards(well_played(each(some_mornings)))
 }
 
 test "and all of a careless one, whose snags pile up" {

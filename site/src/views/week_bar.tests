@@ -1,6 +1,7 @@
 import test_tabs { BrowserTab, css, open_tab, wait }
-import ../helpers { carry, monday, neat_monday, open_saved, saved_week }
+import ../helpers { carry, friday, monday, neat_monday, open_saved, saved_week }
 import ../rules/cast { Thing }
+import ../rules/mornings { Morning }
 
 with test_tabs
 
@@ -263,4 +264,48 @@ test "it goes on saying so while the unreadable week is still the one that's sav
   tab.set_storage_full(false)
   carry(tab, [:whale])
   expect tab.stored(:local, "week.unread") == week_with("dragon") and not tab.is_visible(lost_week)
+}
+
+test "an unreadable week costs no other, and only that week says so" {
+  tab = open_saved(friday, [:goose; 15])
+  tab.click("Monday")
+  carry(tab, [:whale])
+  tab.click("Friday")
+  tab.click("On to week 2")
+  carry(tab, [:goose])
+  expect tab.stored(:local, "week-2")
+    == `{"today":"monday","days":[["monday",{"carried":["goose"],"best":0}]]}`
+
+  tab.store(:local, "week", (tab.stored(:local, "week") else "").replace("whale", "dragon"))
+  tab.reload()
+  expect_charms(tab, [:goose])
+  expect tab.count(css(".alert")) == 0
+}
+
+test "a page that can't tell which week it was on opens on week 1" {
+  tab = open_saved(Morning(2, :monday), [:goose, :goose])
+  tab.store(:local, "week", saved_week(monday, [:whale]))
+  expect_charms(tab, [:goose, :goose])
+  tab.store(
+    :local,
+    "morning",
+    each("", "\{", `{"week":41,"day":"monday"}`, `{"week":0,"day":"monday"}`),
+  )
+  tab.reload()
+  expect_charms(tab, [:whale])
+  expect tab.count(css(".alert")) == 0
+}
+
+test "a sleeping tab is refused in a later week too, and erases no other week" {
+  morning = Morning(2, :monday)
+  tab = open_saved(morning, [:goose])
+  elsewhere = saved_week(monday, [:whale])
+  tab.store(:local, "week", elsewhere, is_heard: false)
+  tab.store(:local, "week-2", saved_week(morning, [:goose; 3]), is_heard: false)
+  carry(tab, [:whale])
+  expect tab.has_text(css("body"), "changed in another tab")
+  expect_charms(tab, [:goose; 3])
+  carry(tab, [:whale])
+  expect_charms(tab, [:goose, :goose, :goose, :whale])
+  expect tab.stored(:local, "week") == elsewhere
 }

@@ -30,7 +30,8 @@ pub const welcome = "Somebody has sent you their braid, my dear. There are three
 
 pub fn aside(braid: Braid) -> Text {
   if braid.is_done() {
-    return "There’s the bell! {verdict(braid.happy_endings(), braid.twists())}"
+    farewell = if braid.morning.next() is none { " And now it’s the holidays!" } else { "" }
+    return "There’s the bell! {verdict(braid.happy_endings(), braid.twists())}{farewell}"
   }
 
   if braid.happy_endings() == 3 {

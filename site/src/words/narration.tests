@@ -1,6 +1,6 @@
 import ../helpers { first_week, monday, played, well_played }
 import ../rules/braid { Braid }
-import ../rules/mornings { Morning }
+import ../rules/mornings { Morning, all_mornings }
 import ./listener { expect_told_truly }
 
 fn words_of(passage: Passage) -> List<Text> { passage.remarks.map(said => said.words) }
@@ -58,7 +58,7 @@ test "a reader of one strand can tell who came, went and helped" (
 
 // Random games seldom get as far as a tale's last troubles.
 test "so can a reader of a tale that ends happily" {
-  braid = well_played(each(first_week))
+  braid = well_played(each(all_mornings))
   expect braid.happy_endings() == 3
   expect_all_told_truly(braid)
 }
