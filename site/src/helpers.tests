@@ -1,5 +1,5 @@
 import json
-import test_tabs { BrowserTab, open_tab, wait }
+import test_tabs { BrowserTab, css, open_tab, wait }
 import ./rules/braid { Braid }
 import ./rules/cast { Tale, Thing }
 import ./rules/gold { gold_braids }
@@ -25,6 +25,12 @@ pub fn carry(tab: BrowserTab, things: [Thing]) {
     tab.click("Carry the {thing.noun}")
     wait(1s)
   }
+}
+
+// Goes to the morning by way of the calendar.
+pub fn turn_to(tab: BrowserTab, morning: Morning) {
+  tab.click(css("nav .week"))
+  tab.click("Week {morning.week}, {morning.day.label}")
 }
 
 // What the browser has stored for a player who has made just this braid.

@@ -2,8 +2,8 @@
 // costs no other.
 import json
 import ./braid { Braid }
-import ./mornings { Morning, WeekNumber, week_count }
-import ./week { Prize, Week, prize_for }
+import ./mornings { Morning, WeekNumber, all_mornings, week_count }
+import ./week { Prize, Week, gold_star, prize_for }
 
 pub data Save {
   // What was last found in the browser's storage.
@@ -39,6 +39,15 @@ pub fn Year.take_in(edit self, week: WeekNumber, text: Text?) {
 pub fn Year.best(self, morning: Morning) -> Prize { @save(morning.week).week.best(morning.day) }
 
 pub fn Year.braid(self, morning: Morning) -> Braid { @save(morning.week).week.braid(morning) }
+
+pub fn Year.is_begun(self, morning: Morning) -> Bool {
+  claim result == (0 < @braid(morning).crossings.size < 15)
+
+  braid = @braid(morning)
+  not braid.crossings.is_empty() and not braid.is_done()
+}
+
+pub fn Year.gold_stars(self) -> Int { all_mornings.count(morning => @best(morning) == gold_star) }
 
 // Keeps a braid in its own week, as Week.keep does.
 pub fn Year.keep(edit self, braid: Braid, seen: Braid) -> Bool {

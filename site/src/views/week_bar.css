@@ -14,13 +14,14 @@ button {
 button:hover { background: #fffaf088; }
 button[aria-pressed="true"] { background: var(--paper); box-shadow: var(--lift); color: var(--ink); }
 
-.prize { display: flex; align-items: center; gap: 1px; height: 18px; }
-.won, .unwon { width: 11px; height: 11px; }
-.unwon { opacity: 0.55; }
-.won { color: var(--berry); fill: currentColor; }
-.star { width: 18px; height: 18px; color: #96560a; fill: #ffc93c; }
+.week { margin-right: 6px; border: 1px solid #d3b88f; color: var(--berry); }
+
+@media (width < 1150px) {
+  button { padding-inline: 7px; }
+}
 
 @media (width < 720px) {
   nav { width: 100%; }
   button { flex: 1; flex-direction: column; padding-inline: 0; }
+  .week { flex: none; margin-right: 0; padding-inline: 4px; font-size: 0.9rem; }
 }

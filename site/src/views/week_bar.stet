@@ -1,14 +1,21 @@
-// The five mornings, each with the best that has been made of it.
+// One week's five mornings, each with the best that has been made of it.
 import icons { Icon }
 import ../game
 import ../rules/mornings { Morning, Weekday }
-import ../rules/week { Prize, gold_star }
 import ../saves
+import ./calendar { Calendar }
+import ./prize_marks { PrizeMarks }
 
 pub view WeekBar() {
+  var is_calendar_open = false
+  live week = game.braid.morning.week
+
   <nav aria-label="Mornings">
+    <button class="week" aria-haspopup="dialog" on.click={@is_calendar_open = true}>
+      <Icon name={icons.calendar_days}/>"Week {@week}"
+    </button>
     for day in Weekday.all {
-      morning = Morning(game.braid.morning.week, day)
+      morning = Morning(@week, day)
       <button
         aria-label={day.label}
         aria-describedby="prize-{day.name}"
@@ -16,26 +23,9 @@ pub view WeekBar() {
         on.click={game.go_to(morning)}
       >
         <span>{day.label[..3]}<span class="wide-only">{day.label[3..]}</span></span>
-        <PrizeMarks day={day} prize={saves.year.best(morning)}/>
+        <PrizeMarks id="prize-{day.name}" prize={saves.year.best(morning)}/>
       </button>
     }
   </nav>
-}
-
-view PrizeMarks(day: Weekday, prize: Prize) {
-  words: Text = if prize == gold_star {
-    "a gold star"
-  } else {
-    prize.with_noun("happy ending", "happy endings")
-  }
-
-  <span id="prize-{day.name}" class="prize" role="img" aria-label={words}>
-    if prize == gold_star {
-      <Icon name={icons.star} class="star"/>
-    } else {
-      for heart in 1..=3 {
-        <Icon name={icons.heart} class={if heart <= prize { "won" } else { "unwon" }}/>
-      }
-    }
-  </span>
+  if @is_calendar_open { <Calendar on.close={@is_calendar_open = false}/> }
 }
