@@ -1,5 +1,8 @@
-import test_tabs { css, open_tab }
-import ./helpers { carry, neat_monday, open_saved, played, some_mornings, tuesday }
+import test_tabs { BrowserTab, css, open_tab }
+import ./helpers {
+  carry, neat_monday, open_saved, played, saved_week, some_mornings, tuesday, well_played,
+}
+import ./rules/mornings { Morning }
 
 with test_tabs
 
@@ -53,4 +56,63 @@ test "a link that was cut short says so" {
   expect tab.has_text(css(".alert"), "That link’s braid has come undone")
   carry(tab, [:ladder])
   expect tab.count(css(".charm")) == 1 and tab.count(css(".alert")) == 0
+}
+
+const broken_link = "That link’s braid has come undone, so here is your own."
+
+fn all_three_tales(tab: BrowserTab) -> List<Text> {
+  ["farm", "moon", "sea"].flat_map(tale => {
+    tab.click(css(".label.tale-{tale}"))
+    tab.texts(css(".passages li"))
+  })
+}
+
+test "a later week's link has its number, and shows that week without saving anything" {
+  set_time_limit(120s)
+  braid = well_played(Morning(7, :wednesday))
+  tab = open_saved(braid.morning, braid.carried()[..14])
+  carry(tab, braid.carried()[14..])
+  tab.click("Copy link")
+  (_, some(rest)) = (tab.copied() else "").cut_text("?braid=7-wednesday-") else panic("no week")
+
+  friend = open_tab("/?braid=7-wednesday-{rest}", browser: "friend")
+  expect all_three_tales(friend) == all_three_tales(tab)
+  friend.click("Week 7")
+  expect friend.count(css(".won, .prize .star")) == 0
+  expect friend.attribute("Week 7, Wednesday", "aria-current") == "true"
+  friend.click("Close")
+  expect ["morning", "week", "week-7"].all(key => friend.stored(:local, key) is none)
+
+  friend.click("Braid your own")
+  expect friend.is_visible("Week 7") and friend.attribute("Wednesday", "aria-pressed") == "true"
+  expect friend.count(css(".charm")) == 0
+
+  for number in ["07", "+7", "%2B7"] {
+    friend.visit("/?braid={number}-wednesday-{rest}")
+    expect friend.texts(css(".alert")) == [broken_link]
+  }
+}
+
+test "the bar shows your own prizes for the week of a friend's braid" {
+  tab = open_tab("/")
+  tab.store(:local, "week", `{"days":[["monday",{"best":4}]]}`)
+  tab.store(:local, "week-2", `{"days":[["monday",{"best":1}]]}`)
+  tab.visit("/?braid={link.encode(well_played(Morning(2, :monday)))}")
+  expect tab.is_visible("Week 2")
+  expect tab.attribute(css("#prize-monday"), "aria-label") == "1 happy ending"
+  tab.visit("/")
+  expect tab.is_visible("Week 1")
+}
+
+test "week 1's links are as they were, and take no number" {
+  set_time_limit(120s)
+  friday = "friday-ladder-lighthouse-cloud-sheep-kettle-owl-honeypot-octopus-star-lighthouse-cloud-cat-goose-cat-honeypot"
+  tab = open_tab("/?braid={friday}")
+  expect tab.is_visible("Week 1") and tab.attribute("Friday", "aria-pressed") == "true"
+  expect tab.texts(css(".label small")) == ["ends happily", "ends happily", "ends happily"]
+  expect tab.texts(css(".count")) == ["15 of 15 crossings · 0 twists"]
+  for number in [0, 1, 41] {
+    tab.visit("/?braid={number}-{friday}")
+    expect tab.texts(css(".alert")) == [broken_link]
+  }
 }

@@ -1,8 +1,10 @@
 import test_tabs { BrowserTab, css, open_tab, wait }
 import ../helpers {
-  carry, first_week, friday, monday, neat_monday, open_saved, some_mornings, thursday, well_played,
+  carry, first_week, friday, hastily_played, monday, neat_monday, open_saved, some_mornings,
+  thursday, turn_to, well_played,
 }
 import ../rules/cast { Thing }
+import ../rules/mornings { Morning }
 
 with test_tabs
 
@@ -226,4 +228,52 @@ test "the hardest hint of the week is right too" {
   set_time_limit(120s)
   tab = open_saved(friday, [:lighthouse, :star])
   expect ask(tab).ends_with("I can see 2 happy endings that way.")
+}
+
+// What the reader's three tabs say, and how many things are marked as ones that will be missed.
+fn expect_opening(tab: BrowserTab, troubles: Int, snags: Int) {
+  expect tab.count(css(".charm")) == 0 and tab.count(css(".thing .missed")) == snags
+  tab.click("Read")
+  expect tab.texts(css(".label small")) == List.filled(3, "{troubles} troubles left")
+  tab.click("Braid on")
+}
+
+test "a hasty week goes from gold stars to no hearts, and the next starts gently again" {
+  set_time_limit(120s)
+  tab = open_tab("/")
+  for morning in first_week[1..] {
+    tab.click(morning.day.label)
+    carry(tab, hastily_played(morning).carried())
+  }
+
+  expect first_week[1..].map(it => tab.attribute(css("#prize-{it.day.name}"), "aria-label") else "")
+    == ["a gold star", "2 happy endings", "1 happy ending", "0 happy endings"]
+  tab.click("On to week 2")
+  expect tab.is_visible("Week 2") and tab.attribute("Monday", "aria-pressed") == "true"
+  expect_opening(tab, 4, 1)
+}
+
+test "her hints win the last morning's gold star, and then it's the holidays" {
+  set_time_limit(120s)
+  tab = open_tab("/")
+  turn_to(tab, Morning(40, :friday))
+  expect_opening(tab, 6, 6)
+  expect ask(tab).ends_with(gold_promise)
+  follow_hints_to_the_bell(tab)
+  expect tab.texts(css(".speech")) == [
+    "There’s the bell! Three happy endings, and not a hair out of place. I couldn’t have told it better myself. And now it’s the holidays!",
+  ]
+  expect tab.texts(css(".buttons button")) == ["Undo", "Start over", "Copy link"]
+
+  tab.click("Start over")
+  tab.click("Comb it out")
+  tab.click("Week 40")
+  expect tab.count(css("[aria-label='Week 40, Friday'] .star")) == 1
+  expect tab.texts(css(".tally")) == ["1 of 200 gold stars"]
+}
+
+test "the holidays come however the last braid turns out" {
+  last = Morning(40, :friday)
+  tab = open_saved(last, [:owl; 15])
+  expect tab.has_text(css(".speech"), "a nice outing. And now it’s the holidays!")
 }

@@ -1,5 +1,5 @@
 import test_tabs { BrowserTab, css, open_tab, wait }
-import ../helpers { carry, friday, monday, neat_monday, open_saved, saved_week }
+import ../helpers { carry, friday, monday, neat_monday, open_saved, saved_week, turn_to }
 import ../rules/cast { Thing }
 import ../rules/mornings { Morning }
 
@@ -267,11 +267,11 @@ test "it goes on saying so while the unreadable week is still the one that's sav
 }
 
 test "an unreadable week costs no other, and only that week says so" {
-  tab = open_saved(friday, [:goose; 15])
-  tab.click("Monday")
+  set_time_limit(120s)
+  later = Morning(2, :monday)
+  tab = open_tab("/")
   carry(tab, [:whale])
-  tab.click("Friday")
-  tab.click("On to week 2")
+  turn_to(tab, later)
   carry(tab, [:goose])
   expect tab.stored(:local, "week-2")
     == `{"today":"monday","days":[["monday",{"carried":["goose"],"best":0}]]}`
@@ -280,6 +280,36 @@ test "an unreadable week costs no other, and only that week says so" {
   tab.reload()
   expect_charms(tab, [:goose])
   expect tab.count(css(".alert")) == 0
+
+  carry(tab, [:kettle])
+  turn_to(tab, monday)
+  expect_charms(tab, [])
+  expect tab.texts(css(".alert")) == [lost_week]
+  carry(tab, [:ladder])
+  expect tab.count(css(".alert")) == 0
+  turn_to(tab, later)
+  expect_charms(tab, [:goose, :kettle])
+}
+
+test "a later week says so too, and its text is kept when it's replaced" {
+  tab = open_saved(Morning(2, :monday), [:goose])
+  tab.store(:local, "week-2", "\{")
+  tab.reload()
+  expect tab.is_visible("Week 2") and tab.texts(css(".alert")) == [lost_week]
+  carry(tab, [:goose])
+  expect tab.count(css(".alert")) == 0 and tab.stored(:local, "week-2.unread") == "\{"
+}
+
+test "starting over combs out the braid that was asked about, though another tab has left its week" {
+  (first, second) = (open_tab("/"), open_tab("/"))
+  carry(first, [:ladder])
+  first.click("Start over")
+  turn_to(second, Morning(2, :monday))
+  carry(second, [:ladder])
+  first.click("Comb it out")
+  expect_charms(second, [:ladder])
+  turn_to(second, monday)
+  expect_charms(second, [])
 }
 
 test "a page that can't tell which week it was on opens on week 1" {
