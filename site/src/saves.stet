@@ -18,6 +18,8 @@ fn key_for(week: WeekNumber) -> Text {
   if week == 1 { "week" } else { "week-{week}" }
 }
 
+expect Set.of(all_weeks.map(key_for)).size == 40
+
 pub live has_failed = all_weeks.any(week => @year.save(week).is_changed)
 
 // Takes in what other tabs have saved, and returns whether there was anything. A week that they've

@@ -62,9 +62,14 @@ pub fn Year.keep(edit self, braid: Braid, seen: Braid) -> Bool {
 
   // Playing one morning never changes another's braid or prize.
   claim every other: Morning {
-    if other != braid.morning {
-      @best(other) == (old self).best(other)
-        and @braid(other).carried() == (old self).braid(other).carried()
+    other == braid.morning or @best(other) == (old self).best(other)
+  }
+
+  claim every other: Morning {
+    if other != braid.morning
+        and @braid(other) returns now
+        and (old self).braid(other) returns earlier {
+      now.carried() == earlier.carried()
     }
   }
 
