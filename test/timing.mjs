@@ -17,6 +17,7 @@ const hardest = [
   "10-friday-sheep-star-octopus",
   "30-friday-whale-star-octopus-sheep",
   "31-friday-whale-star-octopus-goose",
+  "34-thursday-honeypot-star-octopus",
 ];
 const wholeYear = readFileSync("site/src/rules/gold_links.txt", "utf8").trim().split("\n");
 
