@@ -10,7 +10,7 @@ It's written in Stet, whose pages are experimental. It has only been tried in Ch
 
     stet run --watch    # serves the page
     stet prove          # proves the claims
-    stet test --scripts # runs the tests, and times the hints
+    stet test --scripts # runs the tests, and times the page and the hints
     stet release        # writes the site to site/dist
 
 ## Rules that the owner has settled
@@ -33,12 +33,15 @@ It's written in Stet, whose pages are experimental. It has only been tried in Ch
 - Either outer strand may cross. The same side twice running makes a twist, which shows in the braid.
 - A tale meets its troubles in order, and mends one as soon as it has something with the quality. If it has two, the later to arrive helps. Nothing is used up.
 - A thing marked **!** causes a new trouble the first time that it leaves home, and that has to be mended first.
+- The later mornings were picked by a one-off search, and are written out in site/src/rules/timetable.txt. In each of those weeks, a smaller share of the neat braids wins the gold star each day than the day before. No test checks that.
+- In the calendar, Tab and the arrow keys move from morning to morning, and Home and End go to the first and the last. While a friend's braid is open, its morning is the one that's ringed.
+- If the browser has no room for a save, the page says so, plays on, and tries again at the next crossing, undo or change of morning.
 - Opening a friend's link doesn't change your own braids or prizes.
 - If another tab has changed a braid that this one still shows, a crossing, an undo or starting over is refused, and the page says so and shows the newer braid.
 
 ## What's proved
 
-Grandmother's telling is kept as a list of events for each tale. These hold for every braid that can be made.
+Grandmother's telling is kept as a list of events for each tale. These hold for every braid that can be made, on any of the 200 mornings.
 
 - **Each of the twelve things is in exactly one tale.** A crossing moves the chosen thing from an outer tale to the middle one, moves nothing else, and swaps those two strands. It's refused only if the thing is in the middle already, or fifteen have been made. Both outer strands always have something to carry.
 - **A trouble is mended only by something that's present and has the quality.** Of two such things, it's the later to arrive. A tale never stays held up while something in it could help.
@@ -46,6 +49,8 @@ Grandmother's telling is kept as a list of events for each tale. These hold for 
 - A crossing adds one departure to one tale and one arrival to another, followed by whatever they lead to. What has been told keeps its order and is only added to, and the third strand stays exactly as it was.
 - A tale meets its morning's troubles in order. A snag, which is the trouble that a **!** warns of, comes just the first time that its thing leaves, and goes ahead of the rest.
 - A tale counts as happy just when every trouble that it set out with, or that has begun since, was mended.
+
+**The gold star can be won on every morning.** The build plays a known braid for each under the real rules, and it's proved that no morning is missing from those that won.
 
 **No way of finishing a braid wins more than Grandmother's hint promises, and following her hints wins just that,** with the same promise at each step. Every unfinished braid has a hint, which depends on nothing but the braid. She searches a lighter copy of the rules, but that's proved to agree with the real ones, and these two claims are about real crossings and real prizes.
 
@@ -55,10 +60,11 @@ These proofs go beyond the events, and each has a point where it stops.
 |-|-|
 | After a tale's opening, each event is told once and in order, in the words that were written for it. So a rescue is told in the words for its real helper, and there are words for every rescue that the rules allow. Only a happy tale gets the happy ending. | That those words name the right things and places, and how they're grouped into passages. |
 | A gold star is won by just those finished braids that have three happy endings and never take the same side twice running. Any other finished braid wins a heart for each happy ending, and an unfinished one wins nothing. | The marks and the verdict that the page shows. |
-| A braid is saved just when the one that it replaces is the one that the player saw. Its crossings are kept under its own morning and come back whole, with the better of its prize and the old one. No other morning changes. | That the page passes on the braid that it showed, looking up the old prize, and the browser's storage. |
-| A finished braid's link is never refused, and opens with the same morning and the same things carried in the same order. Likewise any braid, or the beginning of one, can be replayed, as it is after a reload or an undo. | That the same three tales are then told, and the link's trip through the address bar. |
+| A braid is saved just when the one that it replaces is the one that the player saw. Its crossings are kept under its own morning and come back whole, with the better of its prize and the old one. None of the other 199 mornings changes its braid or prize. Reading one week's save, whatever is in it, changes no other week. | That the page passes on the braid that it showed, looking up the old prize, and the browser's storage, including that each week is written under its own key. |
+| A finished braid's link is never refused, and opens with the same week, the same morning and the same things carried in the same order. No other way of writing the week opens. Likewise any braid, or the beginning of one, can be replayed, as it is after a reload or an undo. | That the same three tales are then told, and the link's trip through the address bar. |
 | Of the things that keep the best prize, a hint names one that's ranked first: no twist, and then mending the middle tale at once. | That the ranking is right about which things twist and mend, the hint's words, and how long it takes. |
 | The troubles that are worked out for a picture are just those that have begun and aren't mended. Each trouble that begins in the reader gets one such list, of that moment, and nothing else that's told does. | That a card asks about its own tale as it is now, that the reader draws each list, and what's drawn for it. |
+| A morning counts as begun just when its braid has from 1 to 14 crossings. | All that the calendar shows, and its count of gold stars. |
 | A quality is said to be wanted just when some tale is held up for want of it, and the tale that's named is one of those. | The colour that the word is given. |
 
 The page starts a braid over only after a yes, and the compiler checks that nothing is saved except by a crossing, an undo, starting over or a change of morning. Those two rely on Stet's experimental model of a page, and say nothing of which braid is saved.
@@ -67,11 +73,12 @@ The page starts a braid over only after a yes, and the compiler checks that noth
 
 - The sentences. A listener who is given only one strand's, from random and well played games, can tell what's in the tale, where each thing came from and went, and that each helper was there and had the quality. An interrupted trouble is taken up again once the snag is mended. Whether the prose reads well, and whether the drawings suit it, was judged by eye.
 - All that the page shows, since no claim covers a view. The same listener reads whole games from the reader and from the cards, and each drawn strand is followed from end to end.
-- That each morning can win a gold star, how many troubles it has, and that none comes twice.
+- The owner's rules for the mornings, including the hasty player's, which are checked on all 200. A checksum holds every morning as it is. Tests of the page itself play week 1, a few later mornings and some at random.
 - What a preview foresees.
 - The drawings of all 82 combinations of troubles that can come up. Each has the shapes of its own troubles, none of any other's, and one hero. That a child would recognize them was judged by eye.
-- That a hint comes within two seconds. test/hint_time.mjs times the hardest that were found. The worst, on Friday after the lighthouse and the little star, took under half a second on the machine that it was built on, and the page waits meanwhile. No phone was tried.
-- The controls, including undo, saving, the message about an unreadable save, two tabs at once and windows from 320 pixels wide or tall, and that a friend's link leaves your own braids and prizes alone.
+- That a hint comes within two seconds. test/timing.mjs times the hardest that were found, by counting the search's steps in a scratch model of all 200 mornings. That tried every position of up to four crossings, and a sample of later ones, whose searches get shorter. The worst took under a second on the machine that it was built on, and the page waits meanwhile. No phone was tried.
+- That the page, the calendar and a morning each open within a second, with all 200 braids finished. The same script times them, and each took under half a second.
+- The controls, including the calendar, undo, saving, the message about an unreadable save, two tabs at once and windows from 320 pixels wide or tall, and that a friend's link leaves your own braids and prizes alone.
 
 A link or a saved braid is checked as the page runs, by braiding it again under the rules. One that couldn't have been played is ignored, and a saved one is then replaced at the next crossing. That costs only its own morning's crossings, and there's no message. A saved prize is only checked to be in range.
 
@@ -79,14 +86,17 @@ A link or a saved braid is checked as the page runs, by braiding it again under 
 
 | In site/src | What it has |
 |-|-|
-| rules/ | The game and its claims, with no vars or views. Begin with story.stet, agenda.stet, strand.stet and braid.stet. Hints are in plan.stet, which searches position.stet and is cut short by shortfall.stet |
+| rules/ | The game and its claims, with no vars or views. Begin with story.stet, agenda.stet, strand.stet and braid.stet. The year is in mornings.stet and timetable.txt, and what's saved of it in week.stet and year.stet. Hints are in plan.stet, which searches position.stet and is cut short by shortfall.stet |
 | words/ | All that Grandmother says |
 | art/ | The SVG drawings, and the braid's geometry in weave.stet |
-| game.stet, sharing.stet | The page's state |
+| game.stet, saves.stet, sharing.stet | The page's state |
 | views/, app.stet | The markup, with each view's styles beside it |
 
 The page uses Stet's look, icons, tabs, dialog and toasts. It leaves out these parts:
 
+- extra/data_table, because the calendar is a fixed grid of buttons, with nothing to sort or filter, and has to stay a grid on a phone.
+- widgets/list_keys, because it moves along one axis, and the calendar has two.
+- storage.slot for the weeks, because a slot's key is fixed and there are 40 of them. It does keep the present morning.
 - tooltips, because Grandmother herself says what a thing would do, and a tip would cover the other choices.
 - extra/undo, because a braid is already the list of its crossings, and so can be undone after a reload too.
 - extra/sortable, because the rules put the cards in order, and the player doesn't.
