@@ -33,7 +33,7 @@ It's written in Stet, whose pages are experimental. It has only been tried in Ch
 - Either outer strand may cross. The same side twice running makes a twist, which shows in the braid.
 - A tale meets its troubles in order, and mends one as soon as it has something with the quality. If it has two, the later to arrive helps. Nothing is used up.
 - A thing marked **!** causes a new trouble the first time that it leaves home, and that has to be mended first.
-- The later mornings were picked by a one-off search, and are written out in site/src/rules/timetable.txt. In each of those weeks, a smaller share of the neat braids wins the gold star each day than the day before. No test checks that.
+- The later mornings were picked by a one-off search, and are written out in site/src/rules/timetable.txt. In each of those weeks, someone who picks at random and never twists is less likely to win the gold star each day than the day before. No test checks that.
 - In the calendar, Tab and the arrow keys move from morning to morning, and Home and End go to the first and the last. While a friend's braid is open, its morning is the one that's ringed.
 - If the browser has no room for a save, the page says so, plays on, and tries again at the next crossing, undo or change of morning.
 - Opening a friend's link doesn't change your own braids or prizes.
