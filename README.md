@@ -13,10 +13,17 @@ It's written in Stet, whose pages are experimental. It has only been tried in Ch
     stet test --scripts # runs the tests, and times the page and the hints
     stet release        # writes the site to site/dist
 
+## An open question for the owner
+
+**How should a flying visit be told when the visitor mends a trouble?** On week 1's Monday, carry the ladder twice, and it gets the Moon out of the pine tree between coming and going. One sentence for both would put that rescue before the ladder arrives or after it has left. But SPEC.md says that a problem is resolved only with something present, and that each strand reads coherently alone. So such a visit keeps its two rows, with their words and pictures, and each row marks its own charm.
+
 ## Rules that the owner has settled
 
 - **A hint is exact.** Grandmother promises the best prize that any way of finishing the braid can win, with or without twists, and says so if that's the gold star. She can't see a happy ending only when there is none. She names a thing after which that prize can still be won: one that makes no twist if she can, and of those, one that mends a trouble in the middle tale at once if she can. Any further tie goes to the first on the cards, from the left. The same morning and crossings always get the same hint, within two seconds.
 - **A picture shows just the troubles that have begun and aren't mended,** which may be three at once, with the hero drawn once. On a card that means now. In the reader it means at the moment when the picture's own trouble begins, so later crossings never change it.
+- **The reader tells a flying visit in one row.** That's when a thing arrives in a tale, and the next crossing that touches the tale carries it out again. Unless it mended a trouble there (see above), one sentence takes the place of two: "The goose looked in from the farm, and went flapping on to the sea." It says "back to" if the thing returns where it came from, and is the same at the thing's home and on a second visit. Until the thing leaves, its arrival is told as any other. The cards and the news below them always tell one crossing at a time.
+- **A flying visit's row belongs to both crossings.** Its bead shows the thing once, with "1, 3", which a screen reader hears as "Crossings 1 and 3". While that tale is being read, either charm goes to the row, and both are marked whenever it is.
+- **A braid reads the same** whether it was just played, reloaded or opened from a link.
 - **The gold star can be won on all 200 mornings,** and playing one never changes another's braid or prize.
 - **A morning never changes,** so a saved braid or a link always tells the same three tales. From Monday to Friday each tale has 4, 4, 5, 5 and 6 different troubles, and the morning has 1, 3, 3, 5 and 6 snags. No tale has the same list twice in the year, or has its first trouble mended before the first crossing. Each weekday has all six ways for the strands to lie, and Mondays use all six snags.
 - **Every week starts gently.** A hasty player never twists, and carries whatever leaves the fewest troubles, or in a tie the first on the cards. She wins the gold star on every Monday and Tuesday, and on no other day.
