@@ -21,6 +21,11 @@ pub fn departure(thing: Thing, to: Tale, is_again: Bool) -> Text {
   "The {thing.noun} {farewell(thing)}, and went {gait(thing)} off to {to.place}."
 }
 
+pub fn flying_visit(thing: Thing, from: Tale, to: Tale) -> Text {
+  way = if to == from { "back" } else { "on" }
+  "The {thing.noun} looked in from {from.place}, and went {gait(thing)} {way} to {to.place}."
+}
+
 table gait(thing: Thing) -> Str {
   :ladder     => "striding"
   :goose      => "flapping"

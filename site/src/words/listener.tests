@@ -43,7 +43,15 @@ fn Listener.hear(edit self, words: Str) {
     }
 
     @waiting.push(trouble)
-  } else if elsewhere.first_where(other => words.contains(" to {other.place}.")) is some(to) {
+  } else if elsewhere.first_where(other => is_flying_visit(words, other)) is some(from) {
+    // The thing has gone by the end of the sentence, so it's never there to help.
+    thing = only_thing_named(words)
+    to = elsewhere.first_where(other => is_departure(words, other)) else panic("it never left")
+    expect not @present.has(thing)
+    expect words.contains(if to == from { " back to " } else { " on to " })
+    @journeys.push(Journey { thing, from, to: @tale })
+    @journeys.push(Journey { thing, from: @tale, to })
+  } else if elsewhere.first_where(other => is_departure(words, other)) is some(to) {
     thing = only_thing_named(words)
     expect @present.has(thing)
     @present.retain(other => other != thing)
@@ -60,6 +68,10 @@ fn Listener.hear(edit self, words: Str) {
     @needs_reminder = not @waiting.is_empty()
   }
 }
+
+fn is_flying_visit(words: Str, from: Tale) -> Bool { words.contains(" looked in from {from.place},") }
+
+fn is_departure(words: Str, to: Tale) -> Bool { words.contains(" to {to.place}.") }
 
 fn is_arrival(words: Str, from: Tale) -> Bool {
   words.contains("from {from.place}") or words.contains("about {from.place}")

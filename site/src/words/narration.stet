@@ -11,7 +11,13 @@ import ./rescues { rescue }
 pub type Mood = plain | trouble | relief
 
 // A remark that begins a trouble has a picture, of all the troubles that the tale has just then.
-pub data Remark { mood: Mood, words: Text, picture: List<Trouble>? = none }
+pub data Remark {
+  mood: Mood,
+  words: Text,
+  picture: List<Trouble>? = none,
+  // What it tells of. This is none for an opening, and for a flying visit, which tells of two.
+  event: Event? = none,
+}
 
 // All that's told of one tale at one crossing.
 pub data Passage {
@@ -98,20 +104,24 @@ fn remark(tale: Tale, event: Event, earlier: [Line]) -> Remark {
     :arrives(thing, from) => Remark {
       mood: :plain,
       words: arrival(thing, from, tale, has_left(thing, earlier)),
+      event,
     }
     :departs(thing, to) => Remark {
       mood: :plain,
       words: departure(thing, to, has_left(thing, earlier)),
+      event,
     }
     :begins(trouble) => Remark {
       mood: :trouble,
       words: onset(trouble),
       picture: open_troubles(earlier) + [trouble],
+      event,
     }
-    :resumes(trouble) => Remark { mood: :trouble, words: reminder(trouble) }
+    :resumes(trouble) => Remark { mood: :trouble, words: reminder(trouble), event }
     :mends(trouble, helper) => Remark {
       mood: :relief,
       words: rescue(trouble, helper) else panic("a helper lacks the quality"),
+      event,
     }
   }
 }
