@@ -9,6 +9,8 @@ import ./rules/outlook { outlook }
 import ./rules/plan { Hint, hint_for }
 import ./saves
 import ./sharing
+import ./words/narration { passages }
+import ./words/rows { Row, rows_of }
 
 // This is as long as the cards take to change places, in tale_card.css.
 const crossing_time = 600ms
@@ -29,7 +31,7 @@ var considered: Thing? = none
 
 pub var hint: Hint? = none
 
-// The strand that was picked to read, and the crossing that's pointed out in it.
+// The strand that was picked to read, and the first crossing of the row that's pointed out in it.
 var opened: Tale? = none
 pub var bookmark: Int? = none
 
@@ -39,6 +41,15 @@ pub live reading = if @opened is none and @braid.is_done() {
 } else {
   @opened
 }
+
+pub live rows: List<Row> = if @reading is some(tale) {
+  rows_of(passages(@braid.strand(tale)))
+} else {
+  []
+}
+
+pub live marked_crossings =
+  @rows.filter(row => @bookmark == row.passage.crossing).flat_map(row => row.crossings())
 
 pub live prospect = if @considered is some(thing) { outlook(@braid, thing) } else { none }
 
@@ -125,8 +136,9 @@ pub fn read_along(tale: Tale) {
 
 pub fn read_crossing(number: Int, crossing: Crossing) {
   read_along(if @reading == crossing.over { crossing.over } else { crossing.under })
-  mark(number)
-  Window.scroll_into_view("passage-{number}")
+  row = @rows.first_where(row => row.crossings().has(number)) else panic("it touches this tale")
+  mark(row.passage.crossing)
+  Window.scroll_into_view("passage-{row.passage.crossing}")
 }
 
 pub fn mark(crossing: Int) { @bookmark = crossing }

@@ -89,7 +89,7 @@ view Charm(number: Int, crossing: Crossing) {
   <g
     class="charm tale-{crossing.over.name}"
     class.dim={game.reading is some(tale) and not crossing.touches(tale)}
-    class.marked={game.bookmark == number}
+    class.marked={game.marked_crossings.has(number)}
     role="presentation"
     on.click={game.read_crossing(number, crossing)}
     transform="translate({center_x + lane * 62} {weave.crossing_y(number)})"

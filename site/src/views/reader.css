@@ -60,6 +60,17 @@ li {
   text-align: center;
 }
 
+/* Two numbers are too wide for the corner, and would hide the thing, so they hang below it. */
+.bead .pair {
+  right: auto;
+  bottom: -10px;
+  width: auto;
+  padding: 0 6px;
+  border-radius: 10px;
+  line-height: 18px;
+  white-space: nowrap;
+}
+
 @media (width < 720px) {
   .label b { font-size: 0.88rem; }
   .label small { font-size: 0.7rem; }

@@ -6,7 +6,8 @@ import ../art/things { ThingIcon }
 import ../game
 import ../rules/cast { Tale }
 import ../rules/strand { Strand }
-import ../words/narration { Passage, ending, passages }
+import ../words/narration { ending }
+import ../words/rows { Row }
 import ./prose { Prose }
 
 pub view Reader(tale: Tale) {
@@ -22,8 +23,8 @@ pub view Reader(tale: Tale) {
     </tabs.Tabs>
     <tabs.Panel id="strands">
       <ol key={tale} class="passages">
-        for passage in passages(game.braid.strand(tale)) {
-          <PassageRow tale={tale} passage={passage}/>
+        for row in game.rows key row.passage.crossing {
+          <PassageRow tale={tale} row={row}/>
         }
         if game.braid.is_done() { <EndingRow strand={game.braid.strand(tale)}/> }
       </ol>
@@ -45,7 +46,9 @@ view StrandLabel(strand: Strand) {
   </span>
 }
 
-view PassageRow(tale: Tale, passage: Passage) {
+view PassageRow(tale: Tale, row: Row) {
+  passage = row.passage
+
   <li
     id="passage-{passage.crossing}"
     class.marked={game.bookmark == passage.crossing}
@@ -54,7 +57,14 @@ view PassageRow(tale: Tale, passage: Passage) {
     <span class="bead">
       if passage.thing is some(thing) {
         <ThingIcon thing={thing}/>
-        <small><span class="sr-only">"Crossing "</span>"{passage.crossing}"</small>
+        if row.left_at is some(later) {
+          <small class="pair">
+            <span aria-hidden="true">"{passage.crossing}, {later}"</span>
+            <span class="sr-only">"Crossings {passage.crossing} and {later}"</span>
+          </small>
+        } else {
+          <small><span class="sr-only">"Crossing "</span>"{passage.crossing}"</small>
+        }
       } else {
         <Icon name={icons.book_open}/>
       }

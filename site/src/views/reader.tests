@@ -1,6 +1,7 @@
 import test_tabs { BrowserTab, css, open_tab }
 import ../helpers { carry, neat_monday, open_saved, played, some_mornings, well_played }
 import ../rules/braid { Braid }
+import ../rules/cast { Thing }
 import ../rules/mornings { Morning }
 import ../words/listener { expect_told_truly }
 
@@ -58,6 +59,26 @@ test "the bell ends unfinished tales too, and undo goes back to the last crossin
   expect tab.has_text(css(".speech"), "Last one") and tab.count(css(".thing")) == 12
 }
 
+// The crossings that each row after the opening should have, worked out from the braid itself.
+fn expected_rows(braid: Braid, tale: Tale) -> List<List<Int>> {
+  var rows = List<List<Int>>()
+  var visitor: Thing? = none
+  for i, crossing in braid.crossings {
+    if crossing.over != tale and crossing.under != tale { continue }
+    if crossing.over == tale and visitor == crossing.thing {
+      rows[rows.size - 1].push(i + 1)
+    } else {
+      rows.push([i + 1])
+    }
+
+    has_helped =
+      braid.strand(tale).lines.any(line => line.crossing == i + 1 and line.event is :mends(_, _))
+    visitor = if crossing.under == tale and not has_helped { crossing.thing } else { none }
+  }
+
+  rows
+}
+
 fn expect_whole_tales(tab: BrowserTab, braid: Braid) {
   if not braid.is_done() { tab.click("Read") }
   for tale in Tale.all {
@@ -65,7 +86,8 @@ fn expect_whole_tales(tab: BrowserTab, braid: Braid) {
     tab.click(css(".label.tale-{tale.name}"))
     sentences = tab.texts(css(".passages .prose span"))
     expect_told_truly(braid, tale, sentences)
-    expect sentences.size == 1 + strand.lines.size
+    rows = expected_rows(braid, tale)
+    expect sentences.size == 1 + strand.lines.size - rows.count(numbers => numbers.size == 2)
     expect tab.count(css(".passages .mood-relief"))
       == strand.lines.count(line => line.event is :mends(_, _))
     for line in strand.lines {
@@ -78,15 +100,16 @@ fn expect_whole_tales(tab: BrowserTab, braid: Braid) {
     expect tab.count(css(".ending .scene"))
       == if braid.is_done() and strand.is_happy() { 1 } else { 0 }
 
-    var beads = List<Text>()
-    for i, crossing in braid.crossings {
-      if crossing.over != tale and crossing.under != tale { continue }
-      beads.push("Crossing {i + 1}")
-      expect tab.attribute(css("#passage-{i + 1} .bead [data-thing]"), "data-thing")
-        == crossing.thing.name
+    for numbers in rows {
+      expect tab.attribute(css("#passage-{numbers[0]} .bead [data-thing]"), "data-thing")
+        == braid.crossings[numbers[0] - 1].thing.name
     }
 
-    expect tab.texts(css(".bead small")) == beads
+    expect tab.texts(css(".bead small:not(.pair), .pair .sr-only"))
+      == rows.map(numbers => match numbers {
+        [first, second] => "Crossings {first} and {second}"
+        else => "Crossing {numbers[0]}"
+      })
   }
 }
 
