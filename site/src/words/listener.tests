@@ -69,7 +69,9 @@ fn Listener.hear(edit self, words: Str) {
   }
 }
 
-fn is_flying_visit(words: Str, from: Tale) -> Bool { words.contains(" looked in from {from.place},") }
+fn is_flying_visit(words: Str, from: Tale) -> Bool {
+  words.contains(" looked in from {from.place},")
+}
 
 fn is_departure(words: Str, to: Tale) -> Bool { words.contains(" to {to.place}.") }
 

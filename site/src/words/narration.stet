@@ -67,6 +67,11 @@ pub fn passages(strand: Strand) -> List<Passage> {
     shows(all_remarks(result)[i + 1].picture, strand.lines[i].event, strand.lines[..i])
   }
 
+  claim all_remarks(result)[0].event is none
+  claim every i in 0..strand.lines.size {
+    all_remarks(result)[i + 1].event == strand.lines[i].event
+  }
+
   var told: List<Passage> = [
     Passage { crossing: 0, remarks: [Remark { mood: :plain, words: opening(strand.tale) }] },
   ]
@@ -81,6 +86,9 @@ pub fn passages(strand: Strand) -> List<Passage> {
     invariant every j in 0..i {
       shows(all_remarks(told)[j + 1].picture, strand.lines[j].event, strand.lines[..j])
     }
+
+    invariant all_remarks(told)[0].event is none
+    invariant every j in 0..i { all_remarks(told)[j + 1].event == strand.lines[j].event }
 
     if told[told.size - 1].crossing != line.crossing {
       told.push(Passage { crossing: line.crossing, remarks: [] })
@@ -99,6 +107,7 @@ fn remark(tale: Tale, event: Event, earlier: [Line]) -> Remark {
   claim never panics
   claim tells(result.words, tale, event, earlier)
   claim shows(result.picture, event, earlier)
+  claim result.event == event
 
   match event {
     :arrives(thing, from) => Remark {
