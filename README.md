@@ -65,7 +65,8 @@ These proofs go beyond the events, and each has a point where it stops.
 
 | What's proved | What's only tested |
 |-|-|
-| After a tale's opening, each event is told once and in order, in the words that were written for it. So a rescue is told in the words for its real helper, and there are words for every rescue that the rules allow. Only a happy tale gets the happy ending. | That those words name the right things and places, and how they're grouped into passages. |
+| In a tale's passages, which the cards and the reader are made from, each event after the opening is told once and in order, in the words that were written for it. So a rescue is told in the words for its real helper, and there are words for every rescue that the rules allow. Only a happy tale gets the happy ending. | That those words name the right things and places, and how they're grouped into passages. |
+| The reader's rows are those passages in order. Two neighbours share a row just when all that they tell is that a thing came and that the same thing went. That row has both crossings, the thing, and the one sentence for where it came from and went. Every other passage is unchanged, so no crossing, trouble, rescue or picture is lost, and no rescue is told in a flying visit's row. | That sentence's words, including "back" and "on". That the reader draws the rows of the right tale, its beads, and which row and charms are marked. |
 | A gold star is won by just those finished braids that have three happy endings and never take the same side twice running. Any other finished braid wins a heart for each happy ending, and an unfinished one wins nothing. | The marks and the verdict that the page shows. |
 | A braid is saved just when the one that it replaces is the one that the player saw. Its crossings are kept under its own morning and come back whole, with the better of its prize and the old one. None of the other 199 mornings changes its braid or prize. Reading one week's save, whatever is in it, changes no other week. | That the page passes on the braid that it showed, looking up the old prize, and the browser's storage, including that each week is written under its own key. |
 | A finished braid's link is never refused, and opens with the same week, the same morning and the same things carried in the same order. No other way of writing the week opens. Likewise any braid, or the beginning of one, can be replayed, as it is after a reload or an undo. | That the same three tales are then told, and the link's trip through the address bar. |
@@ -78,7 +79,7 @@ The page starts a braid over only after a yes, and the compiler checks that noth
 
 ## What's only tested
 
-- The sentences. A listener who is given only one strand's, from random and well played games, can tell what's in the tale, where each thing came from and went, and that each helper was there and had the quality. An interrupted trouble is taken up again once the snag is mended. Whether the prose reads well, and whether the drawings suit it, was judged by eye.
+- The sentences. A listener who is given only one strand's, from random and well played games, with flying visits joined or not, can tell what's in the tale, where each thing came from and went, and that each helper was there and had the quality. An interrupted trouble is taken up again once the snag is mended. Whether the prose reads well, and whether the drawings suit it, was judged by eye.
 - All that the page shows, since no claim covers a view. The same listener reads whole games from the reader and from the cards, and each drawn strand is followed from end to end.
 - The owner's rules for the mornings, including the hasty player's, which are checked on all 200. A checksum holds every morning as it is. Tests of the page itself play week 1, a few later mornings and some at random.
 - What a preview foresees.
@@ -94,7 +95,7 @@ A link or a saved braid is checked as the page runs, by braiding it again under 
 | In site/src | What it has |
 |-|-|
 | rules/ | The game and its claims, with no vars or views. Begin with story.stet, agenda.stet, strand.stet and braid.stet. The year is in mornings.stet and timetable.txt, and what's saved of it in week.stet and year.stet. Hints are in plan.stet, which searches position.stet and is cut short by shortfall.stet |
-| words/ | All that Grandmother says |
+| words/ | All that Grandmother says. narration.stet makes a tale's passages, and rows.stet joins its flying visits for the reader |
 | art/ | The SVG drawings, and the braid's geometry in weave.stet |
 | game.stet, saves.stet, sharing.stet | The page's state |
 | views/, app.stet | The markup, with each view's styles beside it |
