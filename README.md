@@ -48,7 +48,9 @@ It's written in Stet, whose pages are experimental. It has only been tried in Ch
 
 ## What's proved
 
-Grandmother's telling is kept as a list of events for each tale. These hold for every braid that can be made, on any of the 200 mornings.
+The proofs are about the game's rules, and hold for every braid that can be made, on any of the 200 mornings. They don't cover what the page draws or what reaches the browser's storage, and they don't rule out a crash or a hang. Those are only tested.
+
+Each tale is kept as a list of events: a thing comes or goes, or a trouble begins, is taken up again or is mended.
 
 - **Each of the twelve things is in exactly one tale.** A crossing moves the chosen thing from an outer tale to the middle one, moves nothing else, and swaps those two strands. It's refused only if the thing is in the middle already, or fifteen have been made. Both outer strands always have something to carry.
 - **A trouble is mended only by something that's present and has the quality.** Of two such things, it's the later to arrive. A tale never stays held up while something in it could help.
@@ -59,23 +61,23 @@ Grandmother's telling is kept as a list of events for each tale. These hold for 
 
 **The gold star can be won on every morning.** The build plays a known braid for each under the real rules, and it's proved that no morning is missing from those that won.
 
-**No way of finishing a braid wins more than Grandmother's hint promises, and following her hints wins just that,** with the same promise at each step. Every unfinished braid has a hint, which depends on nothing but the braid. She searches a lighter copy of the rules, but that's proved to agree with the real ones, and these two claims are about real crossings and real prizes.
+**No way of finishing a braid wins more than Grandmother's hint promises, and following her hints wins just that,** with the same promise at each step. Every unfinished braid has a hint, which depends on nothing but the braid. She searches a lighter copy of the rules, which is proved to agree with the real ones.
 
-These proofs go beyond the events, and each has a point where it stops.
+The rules below are proved in part. A passage is all that's told of one tale at one crossing, and the cards and the reader are made from passages.
 
 | What's proved | What's only tested |
 |-|-|
-| In a tale's passages, which the cards and the reader are made from, each event after the opening is told once and in order, in the words that were written for it. So a rescue is told in the words for its real helper, and there are words for every rescue that the rules allow. Only a happy tale gets the happy ending. | That those words name the right things and places, and how they're grouped into passages. |
-| The reader's rows are those passages in order. Two neighbours share a row just when all that they tell is that a thing came and that the same thing went. That row has both crossings, the thing, and the one sentence for where it came from and went. Every other passage is unchanged, so no crossing, trouble, rescue or picture is lost, and no rescue is told in a flying visit's row. | That sentence's words, including "back" and "on". That the reader draws the rows of the right tale, its beads, and which row and charms are marked. |
+| Each event is told once and in order, in the words that were written for it. So a rescue is told in the words for its real helper, and there are words for every rescue that the rules allow. Only a happy tale gets the happy ending. | That those words name the right things and places. That each passage has the right events, crossing number and thing. |
+| The reader's rows are the passages in order. Two neighbours become one row just when they tell only that a thing came and that it went. That row has both passages' numbers, the thing, and the sentence for that journey. No other passage changes, so no trouble, rescue or picture is lost. | That sentence's words, including "back" and "on". That the reader shows the right tale's rows and beads, and marks the right row and charms. |
 | A gold star is won by just those finished braids that have three happy endings and never take the same side twice running. Any other finished braid wins a heart for each happy ending, and an unfinished one wins nothing. | The marks and the verdict that the page shows. |
-| A braid is saved just when the one that it replaces is the one that the player saw. Its crossings are kept under its own morning and come back whole, with the better of its prize and the old one. None of the other 199 mornings changes its braid or prize. Reading one week's save, whatever is in it, changes no other week. | That the page passes on the braid that it showed, looking up the old prize, and the browser's storage, including that each week is written under its own key. |
-| A finished braid's link is never refused, and opens with the same week, the same morning and the same things carried in the same order. No other way of writing the week opens. Likewise any braid, or the beginning of one, can be replayed, as it is after a reload or an undo. | That the same three tales are then told, and the link's trip through the address bar. |
-| Of the things that keep the best prize, a hint names one that's ranked first: no twist, and then mending the middle tale at once. | That the ranking is right about which things twist and mend, the hint's words, and how long it takes. |
-| The troubles that are worked out for a picture are just those that have begun and aren't mended. Each trouble that begins in the reader gets one such list, of that moment, and nothing else that's told does. | That a card asks about its own tale as it is now, that the reader draws each list, and what's drawn for it. |
+| In one tab's memory, a new braid is accepted just when it replaces the one that the player saw. It's kept whole under its own morning, with the better of its prize and the old one, and the other 199 mornings keep their braids and prizes. Reading one week's save, whatever is in it, changes no other week. | That the page passes on the braid that it showed, and looks up the right old prize. That a week is written to the browser under its own key, and comes back the same. Keeping up with other tabs, which can lose braids that there was no room to save (see REVIEWS.md). |
+| A finished braid's link is never refused, and opens with the same week, the same morning and the same things carried in the same order. No other way of writing the week opens. Any braid, or the beginning of one, can be made again from the things that it carried, as a reload or an undo needs. | That the same three tales are then told, and the link's trip through the address bar. |
+| Of the things that keep the best prize, a hint prefers one that makes no twist, and then one that mends the middle tale at once. The last tie, by the order on the cards, isn't proved. | That she judges rightly which things twist and mend, the hint's words, and how long it takes. |
+| A picture's list of troubles has just those that have begun and aren't mended. A passage has one such list for each trouble that begins in it, as things stood at that moment, and no other. | That a card uses its own tale's list as it is now, that the reader draws each list, and the drawings themselves. |
 | A morning counts as begun just when its braid has from 1 to 14 crossings. | All that the calendar shows, and its count of gold stars. |
 | A quality is said to be wanted just when some tale is held up for want of it, and the tale that's named is one of those. | The colour that the word is given. |
 
-The page starts a braid over only after a yes, and the compiler checks that nothing is saved except by a crossing, an undo, starting over or a change of morning. Those two rely on Stet's experimental model of a page, and say nothing of which braid is saved.
+Two things are proved of the page itself, by Stet's experimental model of one. **Start over** acts only after a yes. Nothing is saved except by a crossing, an undo, starting over or a change of morning. Neither says which braid is saved, or that a save succeeds.
 
 ## What's only tested
 
