@@ -37,3 +37,27 @@ To fill the storage, write other keys to the site's `localStorage` until not one
 2. **Should one tab disturb a friend's braid in another?** Open a friend's link and read the farmer's tale. Make a crossing or change the morning in a second tab. The friend's braid hasn't changed, but its reader jumps back to the tale that it opened on.
 3. **Must a hint come within two seconds on a slow phone?** Five of the hardest took 0.5 to 0.7 seconds here. With Chromium's processor slowed four times, they took 1.9 to 2.3, and the page waits meanwhile.
 4. **Should a lost crossing or braid get a message?** README.md allows both of these, and both were seen. Of two crossings made in two tabs in the same millisecond, one is lost. A saved braid that couldn't have been played, such as Monday's ladder and then goose, starts afresh. Neither is likely in ordinary play.
+
+## 2027-01-08, of 6931e00
+
+No new bug was found. The code hasn't changed since the review above, so its two bugs and four questions still stand, and weren't tried again.
+
+### What was tried
+
+All of it was on the built site in Chromium, where the review above didn't look.
+
+- The cards and Grandmother's previews, in 482 positions from all 200 mornings. Each card's needs, things, **!** marks, coloured words and "would twist" agreed with a separate model, and so did all 4,165 previews.
+- The drawings of all 82 combinations of troubles, by eye. Each shows its own troubles and one hero.
+- 814 random steps by mouse and by touch, which finished 41 braids, with hints, Undo, starting over, the calendar and friends' links. After each, the saved braids and prizes agreed with the model, and the page's markup agreed with a fresh load of the same save, apart from Grandmother's speech and what's marked.
+- The time of 3,126 hints early on Wednesdays, Thursdays and Fridays. The slowest took 0.15 seconds.
+- Saves made by playing two older builds, 975b53a and eb9fb08, and then opened in this one. Quitting and reopening the browser. 14 damaged saves, such as one cut short, one written twice over and one with two Mondays.
+- A whole game by keyboard, a held Enter, and the reader's accessibility tree. Back and Forward around a friend's link, with a hint, the calendar or **Start over** open. **Copy link** over plain HTTP, and with the clipboard refused.
+- Double clicks and taps where **Undo** comes up under the pointer. Dark mode, high contrast and large type.
+
+No screen reader, real phone or other browser was tried.
+
+### For the owner to decide
+
+1. **Should clicking a strand open its tale at the beginning?** In a window of 1280 by 720, open the link of the ticket's case 5, scroll to the end of the sea's tale, and click the Moon's strand. The page stays scrolled, so her tale opens at crossing 9, with its title and opening out of sight. In a phone's window, with week 1's Friday from gold_links.txt, the opening was about four screens up. Anyone who reads one tale through and then picks the next from the braid will meet this.
+2. **Should Start over still act once its braid is off the screen?** Finish Monday and press **Start over**. Before answering, go to Tuesday in a second tab. The first tab now asks "Comb out this braid and start over?" over Tuesday's braid. Saying yes changes nothing in sight, and erases Monday's 15 crossings with no message. A test asks for this, and it's the braid that was first asked about, but README.md doesn't mention it.
+3. **Must the page fit very large type?** With the browser's type at 24 pixels in place of 16, in a window 1280 wide, "Lighthouse" runs under the next button and loses its last letter. At 32 pixels, the bar's Friday button runs off a window 390 wide, and Thursday's does too at 320.
