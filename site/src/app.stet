@@ -25,7 +25,7 @@ view Page() {
           </p>
         }
         if game.has_save_failed {
-          <p class="alert danger" role="alert">"Your changes couldn't be saved on this device."</p>
+          <p class="alert danger" role="alert">"Your changes couldn’t be saved on this device."</p>
         }
         if sharing.is_link_broken {
           <p class="alert warning">"That link’s braid has come undone, so here is your own."</p>

@@ -172,7 +172,7 @@ test "crossings that there was no room for aren't taken for another tab's" {
   expect_charms(tab, neat_monday[..4])
 }
 
-const not_saved = "Your changes couldn't be saved on this device."
+const not_saved = "Your changes couldn’t be saved on this device."
 
 test "the page says when there's no room, and saves everything once there is" {
   tab = open_tab("/")
