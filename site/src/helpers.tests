@@ -3,7 +3,7 @@ import test_tabs { BrowserTab, css, open_tab, wait }
 import ./rules/braid { Braid }
 import ./rules/cast { Tale, Thing }
 import ./rules/gold { gold_braids }
-import ./rules/mornings { Morning }
+import ./rules/mornings { Morning, Weekday }
 
 // The mornings of week 1.
 pub const monday = Morning(1, :monday)
@@ -96,4 +96,29 @@ fn troubles_left(braid: Braid) -> Int { Tale.all.sum(tale => braid.strand(tale).
 // A braid that wins the morning's gold star.
 pub fn well_played(morning: Morning) -> Braid {
   Braid.replay(morning, gold_braids[morning.index()]) else panic("refused")
+}
+
+pub fn expect_charms(tab: BrowserTab, carried: [Thing]) {
+  expect tab.count(css(".charm")) == carried.size
+  for i, thing in carried {
+    expect tab.count(css(":not(.charm){" + .charm".repeat(i + 1)} [data-thing={thing.name}]")) == 1
+  }
+}
+
+pub const not_saved = "Your changes couldn’t be saved on this device."
+
+// Fills the browser's real storage until just `room` more characters fit. Unlike set_storage_full,
+// this still lets a text be replaced by one that's no longer. It moves a test to Chromium.
+pub fn fill_storage(tab: BrowserTab, room: Int = 0) {
+  make_room(tab)
+  used = tab.stored_keys(:local).sum(key => key.size + (tab.stored(:local, key) else "").size)
+  tab.store(:local, "filler", "x".repeat(storage_size - used - "filler".size - room))
+}
+
+const storage_size = 5 * 1024 * 1024
+
+pub fn make_room(tab: BrowserTab) { tab.store(:local, "filler", none) }
+
+pub fn prize_on(tab: BrowserTab, day: Weekday) -> Text? {
+  tab.attribute(css("#prize-{day.name}"), "aria-label")
 }

@@ -1,5 +1,7 @@
 import test_tabs { BrowserTab, css, open_tab, wait }
-import ../helpers { carry, friday, monday, neat_monday, open_saved, saved_week, turn_to }
+import ../helpers {
+  carry, expect_charms, not_saved, friday, monday, neat_monday, open_saved, saved_week, turn_to,
+}
 import ../rules/cast { Thing }
 import ../rules/mornings { Morning }
 
@@ -126,13 +128,6 @@ test "whatever is pressed in a sleeping tab, it wakes to the braid that's saved"
   expect_charms(tab, newer)
 }
 
-fn expect_charms(tab: BrowserTab, carried: [Thing]) {
-  expect tab.count(css(".charm")) == carried.size
-  for i, thing in carried {
-    expect tab.count(css(":not(.charm){" + .charm".repeat(i + 1)} [data-thing={thing.name}]")) == 1
-  }
-}
-
 test "a saved braid that couldn't have been played starts afresh, and keeps its prize" {
   tab = open_tab("/")
   tab.store(:local, "week", `{"days":[["monday",{"carried":["ladder","goose"],"best":2}]]}`)
@@ -171,8 +166,6 @@ test "crossings that there was no room for aren't taken for another tab's" {
   tab.reload()
   expect_charms(tab, neat_monday[..4])
 }
-
-const not_saved = "Your changes couldn’t be saved on this device."
 
 test "the page says when there's no room, and saves everything once there is" {
   tab = open_tab("/")
