@@ -29,6 +29,7 @@ It's written in Stet, whose pages are experimental. It has only been tried in Ch
 - **Every week starts gently.** A hasty player never twists, and carries whatever leaves the fewest troubles, or in a tie the first on the cards. She wins the gold star on every Monday and Tuesday, and on no other day.
 - **The calendar locks nothing.** It shows each morning's best prize, marks the present one and those that are begun but unfinished, and counts the gold stars. Closing it leaves the game as it was. A finished Friday leads on to the next week, until the holidays.
 - **Each week is one save.** So if any of it can't be read, such as an unknown thing in one morning's braid or a prize that's out of range, that whole week starts afresh, prizes and all, and no other does. The page says so on that week until one of its braids is saved, and the browser then keeps the unreadable text under a key such as `week.unread` or `week-7.unread`. Two saves of one week within milliseconds can lose one.
+- **A morning that's waiting for room keeps its braid and prize** while its tab stays open, whatever another tab saves of other mornings, and the warning stays until it's saved. If another tab saves that same morning, its braid stands, the better of the two prizes is kept, and the waiting tab says that the braid was changed in another tab.
 - **The morning that you're on is saved by itself,** so a reload returns to it and all tabs show it. If that can't be read, the page opens on week 1. A save from before there were 40 weeks is week 1.
 - **A link after week 1 begins with its week,** as in `?braid=7-monday-ladder-…`. Only 2 to 40, written plainly, can stand there. While a friend's braid is open, the bar shows its week with your own prizes.
 - **There's no redo,** and Undo doesn't ask, even on a finished braid. The prize stays.
@@ -45,6 +46,7 @@ It's written in Stet, whose pages are experimental. It has only been tried in Ch
 - If the browser has no room for a save, the page says so, plays on, and tries again at the next crossing, undo or change of morning.
 - Opening a friend's link doesn't change your own braids or prizes.
 - If another tab has changed a braid that this one still shows, a crossing, an undo or starting over is refused, and the page says so and shows the newer braid.
+- A message that another tab has changed a braid names its morning, if some other braid is on the screen. In a hidden tab it stays until it's dismissed, so that it's there when you come back.
 
 ## What's proved
 
@@ -70,7 +72,8 @@ The rules below are proved in part. A passage is all that's told of one tale at 
 | Each event is told once and in order, in the words that were written for it. So a rescue is told in the words for its real helper, and there are words for every rescue that the rules allow. Only a happy tale gets the happy ending. | That those words name the right things and places. That each passage has the right events, crossing number and thing. |
 | The reader's rows are the passages in order. Two neighbours become one row just when they tell only that a thing came and that it went. That row has both passages' numbers, the thing, and the sentence for that journey. No other passage changes, so no trouble, rescue or picture is lost. | That sentence's words, including "back" and "on". That the reader shows the right tale's rows and beads, and marks the right row and charms. |
 | A gold star is won by just those finished braids that have three happy endings and never take the same side twice running. Any other finished braid wins a heart for each happy ending, and an unfinished one wins nothing. | The marks and the verdict that the page shows. |
-| In one tab's memory, a new braid is accepted just when it replaces the one that the player saw. It's kept whole under its own morning, with the better of its prize and the old one, and the other 199 mornings keep their braids and prizes. Reading one week's save, whatever is in it, changes no other week. | That the page passes on the braid that it showed, and looks up the right old prize. That a week is written to the browser under its own key, and comes back the same. Keeping up with other tabs, which can lose braids that there was no room to save (see REVIEWS.md). |
+| In one tab's memory, a new braid is accepted just when it replaces the one that the player saw. It's kept whole under its own morning, with the better of its prize and the old one, and the other 199 mornings keep their braids and prizes. | That the page passes on the braid that it showed, and looks up the right old prize. That a week is written to the browser under its own key, and comes back the same. |
+| Taking in one week's save, whatever is in it, changes no other week, and never loses a prize that's waiting for room. A waiting morning keeps its braid too, unless the save has a new one for it, which then stands with the better prize. The other mornings become what was read. | That the save's text is read rightly, that the page hears other tabs and tries again when it should, and both messages. Two tabs are played at random against a plain model, while room comes and goes. |
 | A finished braid's link is never refused, and opens with the same week, the same morning and the same things carried in the same order. No other way of writing the week opens. Any braid, or the beginning of one, can be made again from the things that it carried, as a reload or an undo needs. | That the same three tales are then told, and the link's trip through the address bar. |
 | Of the things that keep the best prize, a hint prefers one that makes no twist, and then one that mends the middle tale at once. The last tie, by the order on the cards, isn't proved. | That she judges rightly which things twist and mend, the hint's words, and how long it takes. |
 | A picture's list of troubles has just those that have begun and aren't mended. A passage has one such list for each trouble that begins in it, as things stood at that moment, and no other. | That a card uses its own tale's list as it is now, that the reader draws each list, and the drawings themselves. |

@@ -1,5 +1,6 @@
 // The game as it stands, and all that the player can do to it.
 import storage
+import tab
 import widgets/dialog
 import widgets/toasts
 import ./rules/braid { Braid, Crossing }
@@ -19,7 +20,7 @@ const crossing_time = 600ms
 live place =
   storage.slot<Morning?>("morning", none, shows_notice: false, on.outside_change: look_afresh())
 
-live other_tabs = storage.watch("week", on.outside_change: if saves.read_again() { look_afresh() })
+live other_tabs = storage.watch("week", on.outside_change: hear_other_tabs())
 
 live today = @place.value else Morning(1, saves.year.save(1).week.today)
 pub live braid = sharing.visitor else saves.year.braid(@today)
@@ -103,18 +104,39 @@ pub fn go_to(morning: Morning) {
   look_afresh()
   sharing.leave_link()
   @place.set(morning)
-  saves.catch_up()
+  for changed in saves.catch_up().overtaken { say_changed(changed) }
 }
 
 fn keep(next: Braid, seen: Braid) {
   sharing.leave_link()
   @place.read_again()
   if @place.has_failed { @place.set(@today) }
-  if not saves.keep(next, seen) {
-    look_afresh()
-    toasts.show("This braid has been changed in another tab, so here it is as it stands.")
-  }
+  news = saves.keep(next, seen)
+  if news.overtaken.has(seen.morning) { look_afresh() }
+  for changed in news.overtaken { say_changed(changed) }
 }
+
+fn hear_other_tabs() {
+  news = saves.read_again()
+  if news.has_any { look_afresh() }
+  for changed in news.overtaken { say_changed(changed) }
+}
+
+// The player is often in that other tab, so a hidden one says this once, and leaves it showing.
+action say_changed(morning: Morning) {
+  skip if running for morning
+
+  words: Text = if is_on_screen(morning) {
+    "This braid has been changed in another tab, so here it is as it stands."
+  } else {
+    "Your braid for week {morning.week}’s {morning.day.label} has been changed in another tab."
+  }
+
+  toasts.show(words, duration: if tab.visible { 5s } else { 0s })
+  await until tab.visible
+}
+
+fn is_on_screen(morning: Morning) -> Bool { sharing.visitor is none and @today == morning }
 
 // Forgets whatever was being looked at, since it may not be in the braid that comes next.
 fn look_afresh() {

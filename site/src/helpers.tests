@@ -122,3 +122,7 @@ pub fn make_room(tab: BrowserTab) { tab.store(:local, "filler", none) }
 pub fn prize_on(tab: BrowserTab, day: Weekday) -> Text? {
   tab.attribute(css("#prize-{day.name}"), "aria-label")
 }
+
+pub fn toasts_in(tab: BrowserTab) -> List<Text> {
+  tab.texts(css("[data-kind=info]")).map(text => text.replace(" ×", ""))
+}

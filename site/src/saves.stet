@@ -2,7 +2,7 @@
 // weeks are read and written by hand, in the way that a slot would do it.
 import json
 import ./rules/braid { Braid }
-import ./rules/mornings { WeekNumber, all_weeks }
+import ./rules/mornings { Morning, WeekNumber, all_weeks }
 import ./rules/year { Year }
 
 pub var year = stored_year()
@@ -20,40 +20,42 @@ fn key_for(week: WeekNumber) -> Text {
 
 expect Set.of(all_weeks.map(key_for)).size == 40
 
-pub live has_failed = all_weeks.any(week => @year.save(week).is_changed)
+pub live has_failed = all_weeks.any(week => @year.save(week).is_waiting())
 
-// Takes in what other tabs have saved, and returns whether there was anything. A week that they've
-// left alone keeps any crossings that there was no room for.
-pub fn read_again() -> Bool {
-  var has_news = false
+// `overtaken` has the mornings where another tab's braid has taken the place of this tab's.
+pub data News { has_any: Bool = false, overtaken: Set<Morning> = Set() }
+
+// Takes in what other tabs have saved, and keeps whatever is still waiting for room.
+pub fn read_again() -> News {
+  var news = News {}
   for week in all_weeks {
     text = Storage.get(:local, key_for(week))
     if text == @year.save(week).text { continue }
-    @year.take_in(week, text)
-    has_news = true
+    for day in @year.take_in(week, text) { news.overtaken.add(Morning(week, day)) }
+    news.has_any = true
   }
 
-  has_news
+  news
 }
 
-// Returns false if another tab has changed the braid since it was `seen`.
-pub fn keep(braid: Braid, seen: Braid) -> Bool {
-  _ = read_again()
-  if not @year.keep(braid, seen) { return false }
-  write_changes()
-  true
+// The braid is overtaken, and isn't kept, if another tab has changed it since it was `seen`.
+pub fn keep(braid: Braid, seen: Braid) -> News {
+  var news = read_again()
+  if @year.keep(braid, seen) { write_changes() } else { news.overtaken.add(seen.morning) }
+  news
 }
 
 // Brings this tab up to date, and tries again to save whatever there was no room for.
-pub fn catch_up() {
-  _ = read_again()
+pub fn catch_up() -> News {
+  news = read_again()
   write_changes()
+  news
 }
 
 fn write_changes() {
   for week in all_weeks {
     save = @year.save(week)
-    if not save.is_changed { continue }
+    if not save.is_waiting() { continue }
     if save.is_unreadable { _ = Storage.set(:local, "{key_for(week)}.unread", save.text) }
     text = json.encode(save.week)
     if Storage.set(:local, key_for(week), text) { @year.take_in(week, text) }

@@ -1,6 +1,9 @@
 // What becomes of braids and prizes when the browser has no room for them.
-import test_tabs { BrowserTab, css, open_tab }
-import ./helpers { carry, expect_charms, fill_storage, make_room, neat_monday, not_saved, prize_on }
+import test_tabs { BrowserTab, css, open_tab, wait }
+import ./helpers {
+  carry, expect_charms, fill_storage, make_room, monday, neat_monday, not_saved, open_saved,
+  prize_on, toasts_in, saved_week,
+}
 
 with test_tabs
 
@@ -48,4 +51,54 @@ test "another tab's braid of that same morning stands, and the waiting star is k
   first.click("Monday")
   expect_charms(first, [:goose])
   expect prize_on(first, :monday) == "a gold star"
+}
+
+// A tab whose Monday is waiting with the gold braid, made without moving to Chromium.
+fn waiting_tab() -> BrowserTab {
+  tab = open_saved(monday, neat_monday[..14])
+  tab.set_storage_full(true)
+  carry(tab, neat_monday[14..])
+  tab.set_storage_full(false)
+  tab
+}
+
+test "a hidden tab says so once, and still says so when the player comes back to it" {
+  first = waiting_tab()
+  first.hide()
+  carry(open_tab("/"), [:kettle])
+  open_tab("/").click("Undo")
+  wait(1m)
+  first.show()
+  expect toasts_in(first) == [changed_here]
+}
+
+test "a tab that's showing some other braid says which one was changed" {
+  first = waiting_tab()
+  first.set_storage_full(true)
+  first.click("Tuesday")
+  first.set_storage_full(false)
+  carry(open_tab("/"), [:kettle])
+  expect first.is_visible("Your braid for week 1’s Monday has been changed in another tab.")
+  expect not first.is_visible(changed_here)
+}
+
+test "a waiting tab that slept through another's braid says so once, and keeps its star" {
+  tab = waiting_tab()
+  tab.store(:local, "week", saved_week(monday, [:goose]), is_heard: false)
+  tab.click(each("Undo", "Monday"))
+  expect_charms(tab, [:goose])
+  expect toasts_in(tab) == [changed_here]
+  tab.click("Tuesday")
+  tab.reload()
+  expect prize_on(tab, :monday) == "a gold star"
+}
+
+test "a waiting morning outlasts its week's save being removed or spoiled" {
+  tab = waiting_tab()
+  tab.store(:local, "week", each(none, some("\{")))
+  expect tab.is_visible(not_saved) and not tab.is_visible(changed_here)
+  tab.click("Monday")
+  tab.reload()
+  expect_charms(tab, neat_monday)
+  expect prize_on(tab, :monday) == "a gold star"
 }

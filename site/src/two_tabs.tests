@@ -1,6 +1,7 @@
 // Two tabs are played at random while room comes and goes, beside a plain model of README.md's
 // rules for saving.
 import json
+import random
 import test_tabs { BrowserTab, css, open_tab, wait }
 import ./helpers {
   carry, expect_charms, monday, not_saved, picked, prize_on, tuesday, turn_to, week_key,
@@ -19,6 +20,12 @@ const in_play = [monday, tuesday, Morning(2, :monday)]
 type Seat = first | second
 type Deed = cross(u8) | undo | go_to(u8)
 data Step { seat: Seat, deed: Deed, is_full: Bool }
+
+fn random_step(edit dice: random.Rng) -> Step {
+  pick = u8(dice.below(256))
+  deeds: List<Deed> = [:cross(pick), :cross(pick), :undo, :go_to(pick)]
+  Step { seat: Seat.all[dice.below(2)], deed: deeds[dice.below(4)], is_full: dice.below(2) == 0 }
+}
 
 data Played { carried: List<Thing>, best: Int }
 
@@ -142,13 +149,13 @@ fn begin(tab: BrowserTab) -> Model {
   Model { saved, morning: monday, players: [Player {}, Player {}] }
 }
 
-test "two tabs keep every braid and prize, whatever they play and whenever there's room" (
-  steps: [Step; 12],
-) {
+test "two tabs keep every braid and prize, whatever they play and whenever there's room" {
   set_time_limit(5m)
+  var dice = random.new(each(0..12))
   tabs = [open_tab("/"), open_tab("/")]
   var model = begin(tabs[0])
-  for step in steps {
+  for _ in 0..30 {
+    step = random_step(edit dice)
     take_step(edit model, tabs[Int(step.seat)], step)
     for seat in Seat.all {
       expect_as_modelled(model, seat, tabs[Int(seat)])

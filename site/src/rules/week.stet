@@ -34,6 +34,11 @@ pub fn Week.new() -> Week { Week {} }
 
 pub fn Week.best(self, day: Weekday) -> Prize { @days.get(day)?.best else 0 }
 
+// Whether the morning has been played since the week was as it is in `earlier`.
+pub fn Week.has_played(self, day: Weekday, earlier: Week) -> Bool {
+  @days.has(day) and @days.get(day) != earlier.days.get(day)
+}
+
 // The morning's braid, which starts afresh if what was saved couldn't have been played.
 pub fn Week.braid(self, morning: Morning) -> Braid {
   claim result.morning == morning
@@ -78,4 +83,45 @@ pub fn Week.keep(edit self, braid: Braid, seen: Braid) -> Bool {
   best = max(@best(braid.morning.day), prize_for(braid))
   @days[braid.morning.day] = Day { carried: braid.carried(), best }
   true
+}
+
+// This week was played on from `earlier`, and the browser now has `stored`. Takes that in, without
+// losing what's still waiting to be saved. Returns the waiting days that were saved meanwhile.
+pub fn Week.take_in(edit self, earlier: Week, stored: Week) -> List<Weekday> {
+  claim @today == stored.today
+  claim every day: Weekday { @joins(old self, earlier, stored, day) }
+  claim every day: Weekday {
+    result.has(day) == ((old self).has_played(day, earlier) and stored.has_played(day, earlier))
+  }
+
+  here = replace(edit self, copy stored)
+  for at, day in Weekday.all {
+    invariant @today == stored.today
+    invariant every other: Weekday {
+      if Int(other) < at {
+        @joins(here, earlier, stored, other)
+      } else {
+        @days.get(other) == stored.days.get(other)
+      }
+    }
+
+    if not here.has_played(day, earlier) { continue }
+    latest = if stored.has_played(day, earlier) { stored.days[day] } else { here.days[day] }
+    @days[day] = Day { ..latest, best: max(latest.best, here.best(day)) }
+  }
+
+  Weekday.all.filter(day => here.has_played(day, earlier) and stored.has_played(day, earlier))
+}
+
+// A morning that wasn't waiting is as it's stored, and one that only this tab has played is as it
+// was here. If another tab has saved it too, that braid stands, with the better of the two prizes.
+pub spec fn Week.joins(self, here: Week, earlier: Week, stored: Week, day: Weekday) -> Bool {
+  (mine, theirs, now) = (here.days.get(day), stored.days.get(day), @days.get(day))
+  if mine is none or mine == earlier.days.get(day) {
+    now == theirs
+  } else if theirs is none or theirs == earlier.days.get(day) {
+    now == mine
+  } else {
+    now?.carried == theirs?.carried and @best(day) == max(here.best(day), stored.best(day))
+  }
 }

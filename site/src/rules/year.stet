@@ -2,23 +2,25 @@
 // costs no other.
 import json
 import ./braid { Braid }
-import ./mornings { Morning, WeekNumber, all_mornings, week_count }
+import ./mornings { Morning, WeekNumber, Weekday, all_mornings, week_count }
 import ./week { Prize, Week, gold_star, prize_for }
 
 pub data Save {
-  // What was last found in the browser's storage.
+  // What was last found in the browser's storage, and the week that was read from it.
   text: Text? = none,
   is_unreadable: Bool = false,
+  stored: Week = Week(),
+  // The week as this tab has it, with whatever hasn't been saved yet.
   week: Week = Week(),
-  // Whether the week has a braid that isn't in the text yet.
-  is_changed: Bool = false,
 }
 
 pub fn Save.new(text: Text?) -> Save {
   written = text else return Save {}
   week = json.try_decode<Week>(written) else return Save { text, is_unreadable: true }
-  Save { text, week }
+  Save { text, stored: week, week }
 }
+
+pub fn Save.is_waiting(self) -> Bool { Weekday.all.any(day => @week.has_played(day, @stored)) }
 
 pub type Year { saves: [Save; week_count] }
 
@@ -26,14 +28,31 @@ pub fn Year.new() -> Year { Year { saves: [Save {}; week_count] } }
 
 pub fn Year.save(self, week: WeekNumber) -> read Save { @saves[week - 1] }
 
-// Replaces the week with what the browser has stored for it.
-pub fn Year.take_in(edit self, week: WeekNumber, text: Text?) {
+// Takes in what the browser has stored for a week, as Week.take_in does.
+pub fn Year.take_in(edit self, week: WeekNumber, text: Text?) -> ignorable List<Weekday> {
+  spec was = (old self).save(week)
+  claim @save(week).text == text
+  claim every day: Weekday { @save(week).week.joins(was.week, was.stored, @save(week).stored, day) }
+
+  // A prize that's waiting for room is never lost, and goes on waiting until the browser has it.
+  claim every day: Weekday {
+    now = @save(week)
+    prize = was.week.best(day)
+    if prize > was.stored.best(day) {
+      now.week.best(day) >= prize and (now.is_waiting() or now.stored.best(day) >= prize)
+    }
+  }
+
   // Whatever the text is, no other week is touched.
   claim every other: WeekNumber {
     other == week or identical(@save(other), (old self).save(other))
   }
 
-  @saves[week - 1] = Save(text)
+  found = Save(text)
+  edit save = @saves[week - 1]
+  overtaken = save.week.take_in(save.stored, found.stored)
+  save = Save { ..found, week: save.week }
+  overtaken
 }
 
 pub fn Year.best(self, morning: Morning) -> Prize { @save(morning.week).week.best(morning.day) }
@@ -54,9 +73,11 @@ pub fn Year.keep(edit self, braid: Braid, seen: Braid) -> Bool {
   claim result == ((old self).braid(braid.morning).carried() == seen.carried())
   claim if not result { identical(self, old self) }
   claim if result {
-    @save(braid.morning.week).is_changed
-      and @best(braid.morning) == max((old self).best(braid.morning), prize_for(braid))
+    @best(braid.morning) == max((old self).best(braid.morning), prize_for(braid))
   }
+
+  // It isn't taken for saved, so it's left waiting unless the browser has just that already.
+  claim identical(@save(braid.morning.week).stored, (old self).save(braid.morning.week).stored)
 
   claim if result and @braid(braid.morning) returns again { again.carried() == braid.carried() }
 
@@ -78,8 +99,5 @@ pub fn Year.keep(edit self, braid: Braid, seen: Braid) -> Bool {
     other == braid.morning.week or identical(@save(other), (old self).save(other))
   }
 
-  edit save = @saves[braid.morning.week - 1]
-  if not save.week.keep(braid, seen) { return false }
-  save.is_changed = true
-  true
+  @saves[braid.morning.week - 1].week.keep(braid, seen)
 }
