@@ -33,6 +33,15 @@ pub fn turn_to(tab: BrowserTab, morning: Morning) {
   tab.click("Week {morning.week}, {morning.day.label}")
 }
 
+// Goes by way of the bar if it can, which is quicker.
+pub fn go_to(tab: BrowserTab, morning: Morning) {
+  if tab.is_visible("Week {morning.week}") {
+    tab.click(morning.day.label)
+  } else {
+    turn_to(tab, morning)
+  }
+}
+
 // What the browser has stored for a player who has made just this braid.
 pub fn saved_week(morning: Morning, carried: [Thing]) -> Text {
   names = carried.map(thing => "\"{thing.name}\"").join(",")

@@ -1,6 +1,14 @@
 // What Start over erases, when the page has changed under its question.
-import test_tabs { css, open_tab }
-import ./helpers { carry, expect_charms, neat_monday, prize_on, toasts_in }
+import test_tabs { BrowserTab, open_tab }
+import ./helpers {
+  carry, expect_charms, go_to, monday, neat_monday, picked, prize_on, saved_week, toasts_in,
+  tuesday, week_key, well_played,
+}
+import ./rules/braid { Braid }
+import ./rules/cast { Thing }
+import ./rules/link
+import ./rules/mornings { Morning }
+import ./rules/year { Save }
 
 with test_tabs
 
@@ -25,4 +33,60 @@ test "a yes over another morning erases nothing, unless the other tab has come b
   first.click("Monday")
   expect_charms(first, if has_come_back { [] } else { neat_monday })
   expect prize_on(first, :monday) == "a gold star"
+}
+
+// All the ways for the page to change while it's asking.
+type Meanwhile = nothing | other_turns(Morning) | other_crosses | back_or_forward
+
+const in_play = [monday, tuesday, Morning(2, :monday)]
+
+const meanwhiles: List<Meanwhile> = in_play.map(morning => Meanwhile.other_turns(morning))
+  + [:nothing, :other_crosses, :back_or_forward]
+
+fn saved_braid(tab: BrowserTab, morning: Morning) -> Braid {
+  Save(tab.stored(:local, week_key(morning.week))).week.braid(morning)
+}
+
+fn saved_braids(tab: BrowserTab) -> List<List<Thing>> {
+  in_play.map(morning => saved_braid(tab, morning).carried())
+}
+
+test "whatever happens while it asks, a yes erases only the braid that's on the screen" {
+  set_time_limit(120s)
+
+  // The friend's braid is of the same morning as the player's own.
+  tab = open_tab("/?braid={link.encode(well_played(monday))}")
+  tab.click("Braid your own")
+  other = open_tab("/")
+  other.store(:local, "week-2", saved_week(in_play[2], [:goose]))
+  other.click("Tuesday")
+  carry(other, [:cat])
+  other.click("Monday")
+  carry(tab, [:ladder])
+  asked_about = saved_braids(tab)[0]
+  tab.click("Start over")
+
+  var shown = monday, is_friends = false
+  for event in [each(meanwhiles), each(meanwhiles)] {
+    match event {
+      :nothing => {}
+      :other_turns(morning) => {
+        go_to(other, morning)
+        shown = morning
+      }
+      :other_crosses => carry(other, [picked(saved_braid(other, shown), 0)])
+      :back_or_forward => {
+        if is_friends { tab.forward() } else { tab.back() }
+        is_friends = not is_friends
+      }
+    }
+  }
+
+  var expected = saved_braids(tab)
+  tab.click("Comb it out")
+  is_here = shown == monday and not is_friends
+  if is_here and expected[0] == asked_about { expected[0] = [] }
+  expect saved_braids(tab) == expected
+  expect toasts_in(tab).has(nothing_combed) == not is_here
+  expect tab.is_visible("Braid your own") == is_friends
 }

@@ -4,7 +4,7 @@ import json
 import random
 import test_tabs { BrowserTab, css, open_tab, wait }
 import ./helpers {
-  carry, expect_charms, monday, not_saved, picked, prize_on, tuesday, turn_to, week_key,
+  carry, expect_charms, go_to, monday, not_saved, picked, prize_on, tuesday, week_key,
   well_played,
 }
 import ./rules/braid { Braid }
@@ -103,14 +103,6 @@ fn take_step(edit model: Model, tab: BrowserTab, step: Step) {
   }
 
   model.save(step.seat, step.is_full)
-}
-
-fn go_to(tab: BrowserTab, morning: Morning) {
-  if tab.is_visible("Week {morning.week}") {
-    tab.click(morning.day.label)
-  } else {
-    turn_to(tab, morning)
-  }
 }
 
 fn expect_as_modelled(model: Model, seat: Seat, tab: BrowserTab) {
