@@ -91,6 +91,12 @@ pub action comb_out() {
 }
 
 fn start_over(seen: Braid) {
+  // Another tab may have turned to another morning while the question was open.
+  if not is_on_screen(seen.morning) {
+    toasts.show("That braid is no longer here, so nothing was combed out.")
+    return
+  }
+
   look_afresh()
   keep(Braid(seen.morning), seen)
 }

@@ -66,7 +66,7 @@ test "whatever happens while it asks, a yes erases only the braid that's on the 
   asked_about = saved_braids(tab)[0]
   tab.click("Start over")
 
-  var shown = monday, is_friends = false
+  var shown = monday, is_friends = false, is_asking = true
   for event in [each(meanwhiles), each(meanwhiles)] {
     match event {
       :nothing => {}
@@ -78,15 +78,18 @@ test "whatever happens while it asks, a yes erases only the braid that's on the 
       :back_or_forward => {
         if is_friends { tab.forward() } else { tab.back() }
         is_friends = not is_friends
+
+        // The dialog takes either for a no.
+        is_asking = false
       }
     }
   }
 
   var expected = saved_braids(tab)
-  tab.click("Comb it out")
-  is_here = shown == monday and not is_friends
-  if is_here and expected[0] == asked_about { expected[0] = [] }
+  expect tab.is_visible("Comb it out") == is_asking
+  if is_asking { tab.click("Comb it out") }
+  if is_asking and shown == monday and expected[0] == asked_about { expected[0] = [] }
   expect saved_braids(tab) == expected
-  expect toasts_in(tab).has(nothing_combed) == not is_here
+  expect toasts_in(tab).has(nothing_combed) == (is_asking and shown != monday)
   expect tab.is_visible("Braid your own") == is_friends
 }
