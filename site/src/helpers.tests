@@ -135,3 +135,11 @@ pub fn prize_on(tab: BrowserTab, day: Weekday) -> Text? {
 pub fn toasts_in(tab: BrowserTab) -> List<Text> {
   tab.texts(css("[data-kind=info]")).map(text => text.replace(" ×", ""))
 }
+
+// A friend's Friday, which opens on the sea's tale.
+pub const friends_link =
+  "/?braid=friday-ladder-lighthouse-cloud-sheep-kettle-owl-honeypot-octopus-star-lighthouse-cloud-cat-goose-cat-honeypot"
+
+pub fn charm(number: Int) -> Text { ":not(.charm){" + .charm".repeat(number)}" }
+
+pub fn scrolled_by(tab: BrowserTab) -> F64 { -tab.bounding_box(css(".page")).y }

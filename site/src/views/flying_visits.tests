@@ -1,6 +1,6 @@
 // What the reader and the braid show of flying visits.
 import test_tabs { BrowserTab, css, open_tab }
-import ../helpers { carry, friday, monday, open_saved }
+import ../helpers { carry, charm, friday, monday, open_saved }
 import ../rules/braid { Braid }
 import ../rules/cast { Tale, Thing }
 import ../rules/mornings { Morning }
@@ -42,8 +42,6 @@ fn unjoined(morning: Morning, carried: [Thing], tale: Tale) -> List<Text> {
     "{passage.crossing}: {passage.remarks.map(said => said.words).join(" ")}"
   })
 }
-
-fn charm(number: Int) -> Text { ":not(.charm){" + .charm".repeat(number)}" }
 
 fn expect_marked(tab: BrowserTab, crossings: [Int]) {
   expect tab.count(css("li.marked")) == 1

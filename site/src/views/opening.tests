@@ -1,0 +1,87 @@
+// Where the page is scrolled once a strand of the braid has been clicked.
+import test_tabs { BrowserTab, css, open_tab, wait }
+import ../art/weave
+import ../helpers { charm, friends_link, monday, neat_monday, open_saved, scrolled_by }
+import ../rules/braid { Braid }
+import ../rules/cast { Tale }
+import ../rules/link
+
+with test_tabs
+
+const friends_braid = link.decode(friends_link["/?braid=".size..]) else panic("it's a whole link")
+
+// The wheel turns over the picture if that's in the window, and nothing else is brought into it.
+fn scroll(tab: BrowserTab, down: F64) {
+  tab.scroll_by(css("html"), 0.0, down)
+  wait(1s)
+}
+
+// Clicks the strand at a knot where it lies in the middle, and that's in the window.
+fn click_strand(tab: BrowserTab, braid: Braid, tale: Tale, window_height: Int) {
+  picture = tab.bounding_box(css(".picture"))
+  for i, crossing in braid.crossings {
+    y = F64(weave.knot_y(i + 1))
+    if crossing.over == tale and 0.0 < picture.y + y * picture.height / 750.0 < F64(window_height) {
+      tab.point_at(css(".picture"), F64(weave.center_x), y)
+      tab.pointer_down()
+      tab.pointer_up()
+      wait(1s)
+      expect tab.count(css(".reader.tale-{tale.name}")) == 1
+      return
+    }
+  }
+
+  panic("the strand is out of sight")
+}
+
+// How far it is from the top of the tale's title to the foot of its opening's first line.
+fn beginning(tab: BrowserTab, tale: Tale) -> (F64, F64) {
+  title = tab.bounding_box(css(".label.tale-{tale.name} b"))
+  opening = tab.bounding_box(css("#passage-0 .prose"))
+  (title.y, opening.y + line_height)
+}
+
+const line_height = 26.0
+
+fn expect_beginning(tab: BrowserTab, tale: Tale, window_height: Int) {
+  (top, bottom) = beginning(tab, tale)
+  expect top >= 0.0 and bottom <= F64(window_height)
+}
+
+test "the next tale opens at its beginning, after one has been read to the end" {
+  set_time_limit(120s)
+  (width, height) = each((1280, 720), (390, 844), (320, 640))
+  tab = open_tab(friends_link)
+  tab.resize(width, height)
+  scroll(tab, 9999.0)
+  expect beginning(tab, :sea).1 < 0.0
+  click_strand(tab, friends_braid, :moon, height)
+  expect_beginning(tab, :moon, height)
+}
+
+test "so does a tale whose strand is clicked below the cards" {
+  set_time_limit(120s)
+  braid = Braid.replay(monday, neat_monday[..14]) else panic("refused")
+  tab = open_saved(monday, braid.carried())
+  tab.resize(320, 640)
+  scroll(tab, 9999.0)
+  click_strand(tab, braid, :farm, 640)
+  expect_beginning(tab, :farm, 640)
+}
+
+test "the page holds still if the beginning shows or the strand is being read, but not for a charm" {
+  set_time_limit(120s)
+  tab = open_tab(friends_link)
+  tab.resize(1280, 720)
+  click_strand(tab, friends_braid, :moon, 720)
+  expect scrolled_by(tab) == 0.0
+
+  scroll(tab, 9999.0)
+  end = scrolled_by(tab)
+  click_strand(tab, friends_braid, :moon, 720)
+  expect end > 0.0 and scrolled_by(tab) == end
+
+  tab.click(css("{charm(14)} [data-thing]"))
+  row = tab.bounding_box(css(".reader.tale-farm #passage-14.marked"))
+  expect row.y >= 0.0 and (row.y + row.height).round() <= 720.0
+}
