@@ -10,7 +10,6 @@ with test_tabs
 
 const friends_braid = link.decode(friends_link["/?braid=".size..]) else panic("it's a whole link")
 
-// The wheel turns over the picture if that's in the window, and nothing else is brought into it.
 fn scroll(tab: BrowserTab, down: F64) {
   tab.scroll_by(css("html"), 0.0, down)
   wait(1s)
@@ -34,7 +33,7 @@ fn click_strand(tab: BrowserTab, braid: Braid, tale: Tale, window_height: Int) {
   panic("the strand is out of sight")
 }
 
-// How far it is from the top of the tale's title to the foot of its opening's first line.
+// Where the top of the tale's title is in the window, and the foot of its opening's first line.
 fn beginning(tab: BrowserTab, tale: Tale) -> (F64, F64) {
   title = tab.bounding_box(css(".label.tale-{tale.name} b"))
   opening = tab.bounding_box(css("#passage-0 .prose"))
@@ -84,4 +83,35 @@ test "the page holds still if the beginning shows or the strand is being read, b
   tab.click(css("{charm(14)} [data-thing]"))
   row = tab.bounding_box(css(".reader.tale-farm #passage-14.marked"))
   expect row.y >= 0.0 and (row.y + row.height).round() <= 720.0
+}
+
+test "from anywhere in any window, a strand opens at its beginning, and scrolls only if it has to" {
+  set_time_limit(5m)
+  (width, height) = each((320, 320), (390, 844), (800, 360), (1280, 720), (1920, 320))
+  is_from_cards = each(false, true)
+  tab = open_saved(monday, neat_monday[..14])
+  tab.resize(width, height)
+  if not is_from_cards { tab.click("Read") }
+
+  for down in [0.0, 60.0, 170.0, 300.0, 700.0, 9999.0] {
+    for tale in Tale.all {
+      if is_from_cards and tab.is_visible("Braid on") { tab.click("Braid on") }
+      scroll(tab, down - scrolled_by(tab))
+      before = scrolled_by(tab)
+      was_being_read = tab.count(css(".reader.tale-{tale.name}")) == 1
+
+      // A test's pointer would first scroll the picture into the window.
+      tab.fire_event(css(".lock.tale-{tale.name}:not(.lock.tale-{tale.name} ~ *)"), "click")
+      wait(1s)
+      expect tab.count(css(".reader.tale-{tale.name}")) == 1
+
+      if not was_being_read { expect_beginning(tab, tale, height) }
+      moved = scrolled_by(tab) - before
+      (top, bottom) = beginning(tab, tale)
+      page = tab.bounding_box(css(".page"))
+      could_stay =
+        top + moved >= 0.0 and bottom + moved <= F64(height) and before + F64(height) <= page.height
+      if was_being_read or could_stay { expect moved == 0.0 }
+    }
+  }
 }
