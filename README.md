@@ -23,6 +23,7 @@ It's written in Stet, whose pages are experimental. It has only been tried in Ch
 - **A picture shows just the troubles that have begun and aren't mended,** which may be three at once, with the hero drawn once. On a card that means now. In the reader it means at the moment when the picture's own trouble begins, so later crossings never change it.
 - **The reader tells a flying visit in one row.** That's when a thing arrives in a tale, and the next crossing that touches the tale carries it out again. Unless it mended a trouble there (see above), one sentence takes the place of two: "The goose looked in from the farm, and went flapping on to the sea." It says "back to" if the thing returns where it came from, and is the same at the thing's home and on a second visit. Until the thing leaves, its arrival is told as any other. The cards and the news below them always tell one crossing at a time.
 - **A flying visit's row belongs to both crossings.** Its bead shows the thing once, with "1, 3", which a screen reader hears as "Crossings 1 and 3". While that tale is being read, either charm goes to the row, and both are marked whenever it is.
+- **Clicking a strand that isn't being read brings its title and the first line of its opening into the window,** from the reader or from the cards. If they're there already, or that strand is being read, the page doesn't scroll. A charm goes to its row.
 - **A braid reads the same** whether it was just played, reloaded or opened from a link.
 - **The gold star can be won on all 200 mornings,** and playing one never changes another's braid or prize.
 - **A morning never changes,** so a saved braid or a link always tells the same three tales. From Monday to Friday each tale has 4, 4, 5, 5 and 6 different troubles, and the morning has 1, 3, 3, 5 and 6 snags. No tale has the same list twice in the year, or has its first trouble mended before the first crossing. Each weekday has all six ways for the strands to lie, and Mondays use all six snags.
@@ -92,6 +93,7 @@ Two things are proved of the page itself, by Stet's experimental model of one. *
 - The drawings of all 82 combinations of troubles that can come up. Each has the shapes of its own troubles, none of any other's, and one hero. That a child would recognize them was judged by eye.
 - That a hint comes within two seconds. test/timing.mjs times the hardest that were found, by counting the search's steps in a scratch model of all 200 mornings. That tried every position of up to four crossings, and a sample of later ones, whose searches get shorter. The worst took under a second on the machine that it was built on, and the page waits meanwhile. No phone was tried.
 - That the page, the calendar and a morning each open within a second, with all 200 braids finished. The same script times them, and each took under half a second.
+- Where the page scrolls when a strand is clicked, from six heights in each of five windows.
 - That **Start over** erases only the braid on the screen. That's tried after every pair of these, while it's asking: another tab turns to one of three mornings or makes a crossing, or Back or Forward opens or leaves a friend's braid.
 - The controls, including the calendar, undo, saving, the message about an unreadable save, two tabs at once and windows from 320 pixels wide or tall, and that a friend's link leaves your own braids and prizes alone.
 

@@ -6,6 +6,7 @@ import ../art/weave { Lock, center_x }
 import ../game
 import ../rules/braid { Braid, Crossing, Side, braid_length }
 import ../rules/cast
+import ./reader
 
 pub view BraidPicture() {
   braid = game.braid
@@ -35,7 +36,7 @@ view LockOfHair(lock: Lock) {
     class="lock tale-{lock.tale.name}"
     class.dim={is_dim(lock.tale)}
     role="presentation"
-    on.click={game.read_along(lock.tale)}
+    on.click={reader.open_tale(lock.tale)}
   >
     <path d={lock.path} stroke="#3a281d" stroke-width="28"/>
     <path d={lock.path} stroke="#6b4128" stroke-width="25"/>

@@ -1,5 +1,8 @@
 .reader { overflow: hidden; border-radius: 14px; background: var(--paper); box-shadow: var(--lift); }
 
+/* A tale that's scrolled to lines up with the picture, which sticks 10 pixels below the top. */
+.reader { scroll-margin-top: 10px; }
+
 .reader :global([role="tablist"]) { display: grid; grid-template-columns: repeat(3, minmax(0, 1fr)); gap: 0; }
 .reader :global([role="tab"]) { height: auto; margin: 0; padding: 0; border: 0; white-space: normal; }
 .reader :global([role="tabpanel"]) { margin: 0; padding: 0; outline-offset: -3px; }

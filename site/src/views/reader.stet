@@ -1,4 +1,5 @@
 // One strand read from end to end, as a picture book.
+import browser
 import icons { Icon }
 import widgets/tabs
 import ../art/scene { Scene }
@@ -10,8 +11,25 @@ import ../words/narration { ending }
 import ../words/rows { Row }
 import ./prose { Prose }
 
+// Reads the tale from its beginning, unless it's being read already.
+pub action open_tale(tale: Tale) {
+  restart if running
+
+  is_new = game.reading != tale
+  game.read_along(tale)
+  await next_draw()
+  if is_new and not shows_beginning() { Window.scroll_to("reader") }
+}
+
+// Whether the tale's title and the first line of its opening are both in the window.
+fn shows_beginning() -> Bool {
+  title = document.element("#reader [aria-selected=true] b").get_bounding_client_rect()
+  first_line = document.element("#passage-0 .prose span").get_client_rects()[0]
+  title.top >= 0.0 and first_line.bottom <= F64(Window.size().1)
+}
+
 pub view Reader(tale: Tale) {
-  <section class="reader tale-{tale.name}" aria-label="The tales">
+  <section id="reader" class="reader tale-{tale.name}" aria-label="The tales">
     <tabs.Tabs
       id="strands"
       aria-label="Strands"
