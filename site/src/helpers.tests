@@ -143,3 +143,19 @@ pub const friends_link =
 pub fn charm(number: Int) -> Text { ":not(.charm){" + .charm".repeat(number)}" }
 
 pub fn scrolled_by(tab: BrowserTab) -> F64 { -tab.bounding_box(css(".page")).y }
+
+pub const lost_week = "Your saved braids couldn’t be read, so the week starts afresh."
+
+pub fn open_stored(week: Str) -> BrowserTab {
+  tab = open_tab("/")
+  tab.store(:local, "week", week)
+  tab.reload()
+  tab
+}
+
+pub fn week_with(mondays_thing: Str) -> Text {
+  `{"today":"friday","days":[["monday",{"carried":["THING"],"best":2}],["friday",{"carried":["whale"],"best":4}]]}`.replace(
+    "THING",
+    mondays_thing,
+  )
+}

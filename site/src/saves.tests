@@ -1,8 +1,8 @@
 // What becomes of braids and prizes when the browser has no room for them.
 import test_tabs { BrowserTab, css, open_tab, wait }
 import ./helpers {
-  carry, expect_charms, fill_storage, make_room, monday, neat_monday, not_saved, open_saved,
-  prize_on, toasts_in, saved_week,
+  carry, expect_charms, fill_storage, lost_week, open_stored, week_with, make_room, monday,
+  neat_monday, not_saved, open_saved, prize_on, toasts_in, saved_week,
 }
 
 with test_tabs
@@ -101,4 +101,22 @@ test "a waiting morning outlasts its week's save being removed or spoiled" {
   tab.reload()
   expect_charms(tab, neat_monday)
   expect prize_on(tab, :monday) == "a gold star"
+}
+
+test "an unreadable week plays on unsaved until there's room for its copy" {
+  set_time_limit(120s)
+  old_text = week_with("dragon")
+  tab = open_stored(old_text)
+  fill_storage(tab)
+  tab.reload()
+  carry(tab, [:ladder])
+  expect_charms(tab, [:ladder])
+  expect tab.stored(:local, "week") == old_text
+  expect tab.texts(css(".alert")) == [lost_week, not_saved]
+
+  make_room(tab)
+  carry(tab, [:lighthouse])
+  expect tab.count(css(".alert")) == 0 and tab.stored(:local, "week.unread") == old_text
+  tab.reload()
+  expect_charms(tab, [:ladder, :lighthouse])
 }

@@ -1,6 +1,7 @@
 import test_tabs { BrowserTab, css, open_tab, wait }
 import ../helpers {
-  carry, expect_charms, not_saved, friday, monday, neat_monday, open_saved, saved_week, turn_to,
+  carry, expect_charms, lost_week, open_stored, week_with, not_saved, friday, monday, neat_monday,
+  open_saved, saved_week, turn_to,
 }
 import ../rules/cast { Thing }
 import ../rules/mornings { Morning }
@@ -191,22 +192,6 @@ test "all tabs show the same morning, and a hint doesn't follow them there" {
   first.click("Hint")
   second.click("Tuesday")
   expect first.attribute("Tuesday", "aria-pressed") == "true" and first.count(css(".hinted")) == 0
-}
-
-const lost_week = "Your saved braids couldn’t be read, so the week starts afresh."
-
-fn open_stored(week: Str) -> BrowserTab {
-  tab = open_tab("/")
-  tab.store(:local, "week", week)
-  tab.reload()
-  tab
-}
-
-fn week_with(mondays_thing: Str) -> Text {
-  `{"today":"friday","days":[["monday",{"carried":["THING"],"best":2}],["friday",{"carried":["whale"],"best":4}]]}`.replace(
-    "THING",
-    mondays_thing,
-  )
 }
 
 test "the page says that a week couldn't be read, until a new one is saved" {
