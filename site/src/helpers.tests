@@ -118,6 +118,7 @@ pub const not_saved = "Your changes couldn’t be saved on this device."
 
 // Fills the browser's real storage until just `room` more characters fit. Unlike set_storage_full,
 // this still lets a text be replaced by one that's no longer. It moves a test to Chromium.
+// Call it before any change of morning, at which Stet stores a key of its own that tests can't see.
 pub fn fill_storage(tab: BrowserTab, room: Int = 0) {
   make_room(tab)
   used = tab.stored_keys(:local).sum(key => key.size + (tab.stored(:local, key) else "").size)

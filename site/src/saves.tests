@@ -1,9 +1,13 @@
 // What becomes of braids and prizes when the browser has no room for them.
+import json
 import test_tabs { BrowserTab, css, open_tab, wait }
 import ./helpers {
-  carry, expect_charms, fill_storage, lost_week, open_stored, week_with, make_room, monday,
-  neat_monday, not_saved, open_saved, prize_on, toasts_in, saved_week,
+  carry, expect_charms, fill_storage, go_to, week_key, lost_week, open_stored, week_with, make_room,
+  monday, neat_monday, not_saved, open_saved, prize_on, toasts_in, saved_week,
 }
+import ./rules/cast { Thing }
+import ./rules/mornings { Morning }
+import ./rules/year { Save }
 
 with test_tabs
 
@@ -119,4 +123,51 @@ test "an unreadable week plays on unsaved until there's room for its copy" {
   expect tab.count(css(".alert")) == 0 and tab.stored(:local, "week.unread") == old_text
   tab.reload()
   expect_charms(tab, [:ladder, :lighthouse])
+}
+
+fn stored_texts(tab: BrowserTab) -> List<Text> {
+  tab.stored_keys(:local).filter(key => key != "filler").filter_map(key => tab.stored(:local, key))
+}
+
+test "however much room there is, no unreadable text is lost, and no other week is held up" {
+  set_time_limit(5m)
+  (spoiled, sound) = each((monday, Morning(7, :monday)), (Morning(7, :monday), monday))
+  key = week_key(spoiled.week)
+
+  // One is shorter than the save that replaces it, and the other is longer.
+  old_text = "\{".repeat(each(1, 300))
+  copy_size = "{key}.unread".size + old_text.size
+  room = each(0, copy_size - 1, copy_size, 1000)
+
+  // The week may have been unreadable once before.
+  earlier: List<Text> = each([], ["[".repeat(400)])
+
+  tab = open_tab("/")
+  tab.store(:local, "morning", json.encode(spoiled))
+  tab.store(
+    :local,
+    week_key(sound.week),
+    `{"today":"monday","days":[["monday",{"carried":["goose","goose"],"best":0}]]}`,
+  )
+  tab.store(:local, key, old_text)
+  for text in earlier { tab.store(:local, "{key}.unread", text) }
+  fill_storage(tab, room: room)
+  carry(tab, [:goose])
+  expect_charms(tab, [:goose])
+  expect (earlier + [old_text]).all(text => stored_texts(tab).has(text))
+  is_replaced = tab.stored(:local, key) != old_text
+  expect tab.texts(css(".alert")) == if is_replaced { [] } else { [lost_week, not_saved] }
+  if room == 1000 { expect is_replaced }
+
+  // An undo needs no room.
+  go_to(tab, sound)
+  tab.click("Undo")
+  expect Save(tab.stored(:local, week_key(sound.week))).week.braid(sound).carried() == [Thing.goose]
+
+  make_room(tab)
+  go_to(tab, spoiled)
+  expect tab.count(css(".alert")) == 0 and tab.stored(:local, "{key}.unread") == old_text
+  expect (earlier + [old_text]).all(text => stored_texts(tab).count(other => other == text) == 1)
+  tab.reload()
+  expect_charms(tab, [:goose])
 }
