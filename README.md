@@ -29,7 +29,8 @@ It's written in Stet, whose pages are experimental. It has only been tried in Ch
 - **A morning never changes,** so a saved braid or a link always tells the same three tales. From Monday to Friday each tale has 4, 4, 5, 5 and 6 different troubles, and the morning has 1, 3, 3, 5 and 6 snags. No tale has the same list twice in the year, or has its first trouble mended before the first crossing. Each weekday has all six ways for the strands to lie, and Mondays use all six snags.
 - **Every week starts gently.** A hasty player never twists, and carries whatever leaves the fewest troubles, or in a tie the first on the cards. She wins the gold star on every Monday and Tuesday, and on no other day.
 - **The calendar locks nothing.** It shows each morning's best prize, marks the present one and those that are begun but unfinished, and counts the gold stars. Closing it leaves the game as it was. A finished Friday leads on to the next week, until the holidays.
-- **Each week is one save.** So if any of it can't be read, such as an unknown thing in one morning's braid or a prize that's out of range, that whole week starts afresh, prizes and all, and no other does. The page says so on that week until one of its braids is saved, and the browser then keeps the unreadable text under a key such as `week.unread` or `week-7.unread`. Two saves of one week within milliseconds can lose one.
+- **Each week is one save.** So if any of it can't be read, such as an unknown thing in one morning's braid or a prize that's out of range, that whole week starts afresh, prizes and all, and no other does. The page says so on that week until one of its braids is saved.
+- **An unreadable text is never replaced until its copy is kept,** under a key such as `week.unread` or `week-7.unread`. Until then the week plays on unsaved, with both messages showing, and is tried again like any other save. It holds up no other week.
 - **A morning that's waiting for room keeps its braid and prize** while its tab stays open, whatever another tab saves of other mornings, and the warning stays until it's saved. If another tab saves that same morning, its braid stands, the better of the two prizes is kept, and the waiting tab says that the braid was changed in another tab.
 - **The morning that you're on is saved by itself,** so a reload returns to it and all tabs show it. If that can't be read, the page opens on week 1. A save from before there were 40 weeks is week 1.
 - **A link after week 1 begins with its week,** as in `?braid=7-monday-ladder-…`. Only 2 to 40, written plainly, can stand there. While a friend's braid is open, the bar shows its week with your own prizes.
@@ -46,6 +47,7 @@ It's written in Stet, whose pages are experimental. It has only been tried in Ch
 - The later mornings were picked by a one-off search, and are written out in site/src/rules/timetable.txt. In each of those weeks, someone who picks at random and never twists is less likely to win the gold star each day than the day before. No test checks that.
 - In the calendar, Tab and the arrow keys move from morning to morning, and Home and End go to the first and the last. While a friend's braid is open, its morning is the one that's ringed.
 - If the browser has no room for a save, the page says so, plays on, and tries again at the next crossing, undo or change of morning.
+- If a week is unreadable a second time, its older copy first moves to `week.unread-1`, or the next number that's free, so that neither text is lost.
 - Opening a friend's link doesn't change your own braids or prizes.
 - If another tab has changed a braid that this one still shows, a crossing, an undo or starting over is refused, and the page says so and shows the newer braid.
 - A message that another tab has changed a braid names its morning, if some other braid is on the screen. In a hidden tab it stays until it's dismissed, so that it's there when you come back.
@@ -93,6 +95,7 @@ Two things are proved of the page itself, by Stet's experimental model of one. *
 - The drawings of all 82 combinations of troubles that can come up. Each has the shapes of its own troubles, none of any other's, and one hero. That a child would recognize them was judged by eye.
 - That a hint comes within two seconds. test/timing.mjs times the hardest that were found, by counting the search's steps in a scratch model of all 200 mornings. That tried every position of up to four crossings, and a sample of later ones, whose searches get shorter. The worst took under a second on the machine that it was built on, and the page waits meanwhile. No phone was tried.
 - That the page, the calendar and a morning each open within a second, with all 200 braids finished. The same script times them, and each took under half a second.
+- That an unreadable text is still in the browser after its week has been played, with Chromium's real storage full, nearly full or free.
 - Where the page scrolls when a strand is clicked, from six heights in each of five windows.
 - That **Start over** erases only the braid on the screen. That's tried after every pair of these, while it's asking: another tab turns to one of three mornings or makes a crossing, or Back or Forward opens or leaves a friend's braid.
 - The controls, including the calendar, undo, saving, the message about an unreadable save, two tabs at once and windows from 320 pixels wide or tall, and that a friend's link leaves your own braids and prizes alone.

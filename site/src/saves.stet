@@ -56,8 +56,22 @@ fn write_changes() {
   for week in all_weeks {
     save = @year.save(week)
     if not save.is_waiting() { continue }
-    if save.is_unreadable { _ = Storage.set(:local, "{key_for(week)}.unread", save.text) }
+    if save.is_unreadable and not keep_copy("{key_for(week)}.unread", save.text) { continue }
     text = json.encode(save.week)
     if Storage.set(:local, key_for(week), text) { @year.take_in(week, text) }
   }
+}
+
+// Returns false if there's no room. An older copy may be the only one of its text too, so that
+// first moves to a key with a number.
+fn keep_copy(key: Str, text: Text?) -> Bool {
+  older = Storage.get(:local, key)
+  if older == text { return true }
+  if older is not none {
+    var number = 1
+    while Storage.get(:local, "{key}-{number}") is some(taken) and taken != older { number += 1 }
+    if not Storage.set(:local, "{key}-{number}", older) { return false }
+  }
+
+  Storage.set(:local, key, text)
 }
