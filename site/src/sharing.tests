@@ -1,6 +1,7 @@
 import test_tabs { BrowserTab, css, open_tab }
 import ./helpers {
-  carry, neat_monday, open_saved, played, saved_week, some_mornings, tuesday, well_played,
+  carry, charm, friends_link, neat_monday, open_saved, played, prize_on, scrolled_by, saved_week,
+  some_mornings, tuesday, well_played,
 }
 import ./rules/mornings { Morning }
 
@@ -115,4 +116,29 @@ test "week 1's links are as they were, and take no number" {
     tab.visit("/?braid={number}-{friday}")
     expect tab.texts(css(".alert")) == [broken_link]
   }
+}
+
+fn read_farm_at_14(tab: BrowserTab) {
+  tab.click(css(".label.tale-farm"))
+  tab.click(css("{charm(14)} [data-thing]"))
+  expect_farm_at_14(tab)
+}
+
+fn expect_farm_at_14(tab: BrowserTab) {
+  expect tab.count(css(".reader.tale-farm")) == 1 and tab.count(css(".marked")) == 2
+  expect tab.count(css("#passage-14.marked, {charm(14)}.marked")) == 2
+}
+
+test "playing in another tab keeps my place in a friend's braid, and the bar keeps up" {
+  set_time_limit(120s)
+  first = open_tab(friends_link)
+  read_farm_at_14(first)
+  scrolled = scrolled_by(first)
+
+  second = open_tab("/")
+  carry(second, neat_monday)
+  second.click("Tuesday")
+  expect_farm_at_14(first)
+  expect scrolled > 0.0 and scrolled_by(first) == scrolled
+  expect prize_on(first, :monday) == "a gold star"
 }
