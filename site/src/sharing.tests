@@ -1,7 +1,7 @@
-import test_tabs { BrowserTab, css, open_tab }
+import test_tabs { BrowserTab, css, open_tab, wait }
 import ./helpers {
-  carry, charm, friends_link, neat_monday, open_saved, played, prize_on, scrolled_by, saved_week,
-  some_mornings, tuesday, well_played,
+  carry, charm, friends_link, lost_week, monday, not_saved, neat_monday, open_saved, played,
+  prize_on, scrolled_by, saved_week, some_mornings, tuesday, well_played,
 }
 import ./rules/mornings { Morning }
 
@@ -141,4 +141,54 @@ test "playing in another tab keeps my place in a friend's braid, and the bar kee
   expect_farm_at_14(first)
   expect scrolled > 0.0 and scrolled_by(first) == scrolled
   expect prize_on(first, :monday) == "a gold star"
+}
+
+// All that a player can do to the saves from another tab.
+const deeds_elsewhere: List<List<Text>> = [
+  ["Carry the owl"], ["Undo"], ["Start over", "Comb it out"], ["Friday"], ["Carry the goose"],
+  ["Week 1", "Week 2, Monday"], ["Carry the goose"],
+]
+
+test "nothing that another tab does moves a friend's braid, even if a message above it goes" {
+  set_time_limit(5m)
+  (width, height) = each((1280, 720), (800, 600), (320, 640))
+  message = each(none, some(not_saved), some(lost_week))
+  tab = open_tab(friends_link)
+  tab.resize(width, height)
+  tab.store(:local, "week", saved_week(monday, neat_monday[..13]))
+  if message == not_saved {
+    tab.click("Monday")
+    tab.set_storage_full(true)
+    tab.click("Undo")
+    tab.set_storage_full(false)
+    tab.back()
+  }
+
+  if message == lost_week { tab.store(:local, "week", "\{") }
+  read_farm_at_14(tab)
+  expect tab.texts(css(".alert")).first() == message
+  row = tab.bounding_box(css("#passage-14"))
+
+  other = open_tab("/")
+  carry(other, [:kettle])
+  expect tab.count(css(".alert")) == 0
+  for labels in deeds_elsewhere {
+    for label in labels { other.click(label) }
+    wait(1s)
+    expect_farm_at_14(tab)
+
+    // The browser keeps the words still to the nearest pixel.
+    expect (tab.bounding_box(css("#passage-14")).y - row.y).abs() < 1.0
+  }
+}
+
+test "a hint that another tab has made stale is gone on coming back from a friend's braid" {
+  tab = open_tab(friends_link)
+  tab.click("Monday")
+  tab.click("Hint")
+  expect tab.count(css(".hinted")) == 1
+  tab.back()
+  carry(open_tab("/"), [:goose])
+  tab.forward()
+  expect tab.count(css(".charm")) == 1 and tab.count(css(".hinted")) == 0
 }
