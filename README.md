@@ -34,6 +34,7 @@ It's written in Stet, whose pages are experimental. It has only been tried in Ch
 - **A morning that's waiting for room keeps its braid and prize** while its tab stays open, whatever another tab saves of other mornings, and the warning stays until it's saved. If another tab saves that same morning, its braid stands, the better of the two prizes is kept, and the waiting tab says that the braid was changed in another tab.
 - **The morning that you're on is saved by itself,** so a reload returns to it and all tabs show it. If that can't be read, the page opens on week 1. A save from before there were 40 weeks is week 1.
 - **A link after week 1 begins with its week,** as in `?braid=7-monday-ladder-…`. Only 2 to 40, written plainly, can stand there. While a friend's braid is open, the bar shows its week with your own prizes.
+- **Nothing done in another tab changes your place in a friend's braid:** which tale is open, what's marked or where the page is scrolled. The bar's prizes still keep up.
 - **Start over erases only the braid that's on the screen.** If the tab is showing another morning or a friend's braid when the yes comes, nothing is erased, and the page says "That braid is no longer here, so nothing was combed out." Back and Forward close the question, as a no.
 - **There's no redo,** and Undo doesn't ask, even on a finished braid. The prize stays.
 
@@ -96,7 +97,7 @@ Two things are proved of the page itself, by Stet's experimental model of one. *
 - That a hint comes within two seconds. test/timing.mjs times the hardest that were found, by counting the search's steps in a scratch model of all 200 mornings. That tried every position of up to four crossings, and a sample of later ones, whose searches get shorter. The worst took under a second on the machine that it was built on, and the page waits meanwhile. No phone was tried.
 - That the page, the calendar and a morning each open within a second, with all 200 braids finished. The same script times them, and each took under half a second.
 - That an unreadable text is still in the browser after its week has been played, with Chromium's real storage full, nearly full or free.
-- Where the page scrolls when a strand is clicked, from six heights in each of five windows.
+- Where the page scrolls when a strand is clicked, from six heights in each of five windows, and that a friend's braid holds still while another tab is played.
 - That **Start over** erases only the braid on the screen. That's tried after every pair of these, while it's asking: another tab turns to one of three mornings or makes a crossing, or Back or Forward opens or leaves a friend's braid.
 - The controls, including the calendar, undo, saving, the message about an unreadable save, two tabs at once and windows from 320 pixels wide or tall, and that a friend's link leaves your own braids and prizes alone.
 

@@ -18,7 +18,7 @@ const crossing_time = 600ms
 
 // This is saved apart from the weeks, so that turning to an unreadable one doesn't replace it.
 live place =
-  storage.slot<Morning?>("morning", none, shows_notice: false, on.outside_change: look_afresh())
+  storage.slot<Morning?>("morning", none, shows_notice: false, on.outside_change: follow_other_tab())
 
 live other_tabs = storage.watch("week", on.outside_change: hear_other_tabs())
 
@@ -124,7 +124,7 @@ fn keep(next: Braid, seen: Braid) {
 
 fn hear_other_tabs() {
   news = saves.read_again()
-  if news.has_any { look_afresh() }
+  if news.has_any { follow_other_tab() }
   for changed in news.overtaken { say_changed(changed) }
 }
 
@@ -146,11 +146,20 @@ fn is_on_screen(morning: Morning) -> Bool { sharing.visitor is none and @today =
 
 // Forgets whatever was being looked at, since it may not be in the braid that comes next.
 fn look_afresh() {
+  forget_next_crossing()
+  @opened = none
+  @bookmark = none
+}
+
+fn forget_next_crossing() {
   cross.stop()
   @considered = none
   @hint = none
-  @opened = none
-  @bookmark = none
+}
+
+// Another tab can change only the player's own braid, so a friend's stays open where it is.
+fn follow_other_tab() {
+  if sharing.visitor is none { look_afresh() } else { forget_next_crossing() }
 }
 
 pub fn toggle_reading() {
