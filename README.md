@@ -13,15 +13,13 @@ It's written in Stet, whose pages are experimental. It has only been tried in Ch
     stet test --scripts # runs the tests, and times the page and the hints
     stet release        # writes the site to site/dist
 
-## An open question for the owner
-
-**How should a flying visit be told when the visitor mends a trouble?** On week 1's Monday, carry the ladder twice, and it gets the Moon out of the pine tree between coming and going. One sentence for both would put that rescue before the ladder arrives or after it has left. But SPEC.md says that a problem is resolved only with something present, and that each strand reads coherently alone. So such a visit keeps its two rows, with their words and pictures, and each row marks its own charm.
-
 ## Rules that the owner has settled
 
 - **A hint is exact.** Grandmother promises the best prize that any way of finishing the braid can win, with or without twists, and says so if that's the gold star. She can't see a happy ending only when there is none. She names a thing after which that prize can still be won: one that makes no twist if she can, and of those, one that mends a trouble in the middle tale at once if she can. Any further tie goes to the first on the cards, from the left. The same morning and crossings always get the same hint, within two seconds.
+- **A hint's two seconds are for an ordinary computer.** A slow phone may take longer.
 - **A picture shows just the troubles that have begun and aren't mended,** which may be three at once, with the hero drawn once. On a card that means now. In the reader it means at the moment when the picture's own trouble begins, so later crossings never change it.
-- **The reader tells a flying visit in one row.** That's when a thing arrives in a tale, and the next crossing that touches the tale carries it out again. Unless it mended a trouble there (see above), one sentence takes the place of two: "The goose looked in from the farm, and went flapping on to the sea." It says "back to" if the thing returns where it came from, and is the same at the thing's home and on a second visit. Until the thing leaves, its arrival is told as any other. The cards and the news below them always tell one crossing at a time.
+- **The reader tells a flying visit in one row.** That's when a thing arrives in a tale, and the next crossing that touches the tale carries it out again. Unless it mended a trouble there, one sentence takes the place of two: "The goose looked in from the farm, and went flapping on to the sea." It says "back to" if the thing returns where it came from, and is the same at the thing's home and on a second visit. Until the thing leaves, its arrival is told as any other. The cards and the news below them always tell one crossing at a time.
+- **A visitor that mends a trouble keeps its two rows,** with their words and pictures, and each row marks its own charm.
 - **A flying visit's row belongs to both crossings.** Its bead shows the thing once, with "1, 3", which a screen reader hears as "Crossings 1 and 3". While that tale is being read, either charm goes to the row, and both are marked whenever it is.
 - **Clicking a strand that isn't being read brings its title and the first line of its opening into the window,** from the reader or from the cards. If they're there already, or that strand is being read, the page doesn't scroll. A charm goes to its row.
 - **A braid reads the same** whether it was just played, reloaded or opened from a link.
@@ -36,6 +34,8 @@ It's written in Stet, whose pages are experimental. It has only been tried in Ch
 - **A link after week 1 begins with its week,** as in `?braid=7-monday-ladder-…`. Only 2 to 40, written plainly, can stand there. While a friend's braid is open, the bar shows its week with your own prizes.
 - **Nothing done in another tab changes your place in a friend's braid:** which tale is open, what's marked or where the page is scrolled. The bar's prizes still keep up.
 - **Start over erases only the braid that's on the screen.** If the tab is showing another morning or a friend's braid when the yes comes, nothing is erased, and the page says "That braid is no longer here, so nothing was combed out." Back and Forward close the question, as a no.
+- **Two saves within milliseconds, and a saved braid that couldn't have been played, get no message.** Of two such saves of one week, one can be lost.
+- **Very large browser type may clip a name or a day's button.**
 - **There's no redo,** and Undo doesn't ask, even on a finished braid. The prize stays.
 
 ## Where the brief was silent
@@ -47,6 +47,7 @@ It's written in Stet, whose pages are experimental. It has only been tried in Ch
 - A thing marked **!** causes a new trouble the first time that it leaves home, and that has to be mended first.
 - The later mornings were picked by a one-off search, and are written out in site/src/rules/timetable.txt. In each of those weeks, someone who picks at random and never twists is less likely to win the gold star each day than the day before. No test checks that.
 - In the calendar, Tab and the arrow keys move from morning to morning, and Home and End go to the first and the last. While a friend's braid is open, its morning is the one that's ringed.
+- The reader's own tabs, and **Read**, change the tale without scrolling the page.
 - If the browser has no room for a save, the page says so, plays on, and tries again at the next crossing, undo or change of morning.
 - If a week is unreadable a second time, its older copy first moves to `week.unread-1`, or the next number that's free, so that neither text is lost.
 - Opening a friend's link doesn't change your own braids or prizes.
