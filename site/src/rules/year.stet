@@ -32,7 +32,9 @@ pub fn Year.save(self, week: WeekNumber) -> read Save { @saves[week - 1] }
 pub fn Year.take_in(edit self, week: WeekNumber, text: Text?) -> ignorable List<Weekday> {
   spec was = (old self).save(week)
   claim @save(week).text == text
-  claim every day: Weekday { @save(week).week.joins(was.week, was.stored, @save(week).stored, day) }
+  claim every day: Weekday {
+    @save(week).week.joins(was.week, was.stored, @save(week).stored, day)
+  }
 
   // A prize that's waiting for room is never lost, and goes on waiting until the browser has it.
   claim every day: Weekday {
@@ -77,7 +79,13 @@ pub fn Year.keep(edit self, braid: Braid, seen: Braid) -> Bool {
   }
 
   // It isn't taken for saved, so it's left waiting unless the browser has just that already.
-  claim identical(@save(braid.morning.week).stored, (old self).save(braid.morning.week).stored)
+  spec stored = (old self).save(braid.morning.week).stored
+  claim identical(@save(braid.morning.week).stored, stored)
+  claim if result
+      and not @save(braid.morning.week).is_waiting()
+      and stored.braid(braid.morning) returns saved {
+    saved.carried() == braid.carried() and stored.best(braid.morning.day) == @best(braid.morning)
+  }
 
   claim if result and @braid(braid.morning) returns again { again.carried() == braid.carried() }
 
