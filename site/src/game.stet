@@ -1,6 +1,5 @@
 // The game as it stands, and all that the player can do to it.
 import storage
-import tab
 import widgets/dialog
 import widgets/toasts
 import ./rules/braid { Braid, Crossing }
@@ -17,8 +16,12 @@ import ./words/rows { Row, rows_of }
 const crossing_time = 600ms
 
 // This is saved apart from the weeks, so that turning to an unreadable one doesn't replace it.
-live place =
-  storage.slot<Morning?>("morning", none, shows_notice: false, on.outside_change: follow_other_tab())
+live place = storage.slot<Morning?>(
+  "morning",
+  none,
+  shows_notice: false,
+  on.outside_change: follow_other_tab(),
+)
 
 live other_tabs = storage.watch("week", on.outside_change: hear_other_tabs())
 
@@ -138,8 +141,8 @@ action say_changed(morning: Morning) {
     "Your braid for week {morning.week}’s {morning.day.label} has been changed in another tab."
   }
 
-  toasts.show(words, duration: if tab.visible { 5s } else { 0s })
-  await until tab.visible
+  toasts.show(words, duration: if Window.is_visible() { 5s } else { 0s })
+  while not Window.is_visible() { await Window.wait_for(["visibilitychange"]) }
 }
 
 fn is_on_screen(morning: Morning) -> Bool { sharing.visitor is none and @today == morning }

@@ -138,8 +138,7 @@ pub fn toasts_in(tab: BrowserTab) -> List<Text> {
 }
 
 // A friend's Friday, which opens on the sea's tale.
-pub const friends_link =
-  "/?braid=friday-ladder-lighthouse-cloud-sheep-kettle-owl-honeypot-octopus-star-lighthouse-cloud-cat-goose-cat-honeypot"
+pub const friends_link = "/?braid=friday-ladder-lighthouse-cloud-sheep-kettle-owl-honeypot-octopus-star-lighthouse-cloud-cat-goose-cat-honeypot"
 
 pub fn charm(number: Int) -> Text { ":not(.charm){" + .charm".repeat(number)}" }
 

@@ -74,6 +74,13 @@ test "a hidden tab says so once, and still says so when the player comes back to
   wait(1m)
   first.show()
   expect toasts_in(first) == [changed_here]
+
+  // Now that it's in sight, it says so of the next change too, and that message goes by itself.
+  first.click("Dismiss")
+  carry(open_tab("/"), [:kettle])
+  expect toasts_in(first) == [changed_here]
+  wait(6s)
+  expect toasts_in(first).is_empty()
 }
 
 test "a tab that's showing some other braid says which one was changed" {

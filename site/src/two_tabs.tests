@@ -4,8 +4,7 @@ import json
 import random
 import test_tabs { BrowserTab, css, open_tab, wait }
 import ./helpers {
-  carry, expect_charms, go_to, monday, not_saved, picked, prize_on, tuesday, week_key,
-  well_played,
+  carry, expect_charms, go_to, monday, not_saved, picked, prize_on, tuesday, week_key, well_played,
 }
 import ./rules/braid { Braid }
 import ./rules/cast { Thing }
