@@ -94,7 +94,8 @@ const browser = spawn(process.env.CHROME_PATH || "chromium", [
   // Chromium's sandbox doesn't start for root.
   ...(process.getuid() === 0 ? ["--no-sandbox"] : []),
   `http://127.0.0.1:${server.address().port}/timer.html`,
-], { stdio: "ignore" });
+], { stdio: ["ignore", "ignore", "pipe"] });
+browser.stderr.resume();
 setTimeout(() => finish([]), 50_000);
 
 function finish(results) {
@@ -102,7 +103,9 @@ function finish(results) {
   if (results.length === 0) console.log("The page never got to the end.");
   const passed = results.length > 0 && results.every(({ ms, limitMs }) => ms < limitMs);
   server.close();
-  browser.on("exit", () => {
+
+  // Chromium's helpers write to the profile after it has exited. The pipe closes once they've gone.
+  browser.on("close", () => {
     rmSync(profile, { recursive: true, force: true, maxRetries: 5 });
     process.exit(passed ? 0 : 1);
   }).kill();
