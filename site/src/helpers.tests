@@ -19,6 +19,9 @@ pub const some_mornings = first_week[..] + [
   Morning(40, :friday),
 ]
 
+// For tests of two tabs. With two mornings in one week and one in another, the tabs often meet.
+pub const in_play = [monday, tuesday, Morning(2, :monday)]
+
 // Carries each thing in turn, and waits for the cards to settle.
 pub fn carry(tab: BrowserTab, things: [Thing]) {
   for thing in things {
@@ -69,6 +72,10 @@ pub const neat_monday: List<Thing> = [
   :honeypot, :goose, :cloud, :kettle, :owl,
 ]
 
+pub fn replayed(morning: Morning, carried: [Thing]) -> Braid {
+  Braid.replay(morning, carried) else panic("refused")
+}
+
 // Any number picks one of the things that can be carried now.
 pub fn picked(braid: Braid, pick: u8) -> Thing {
   choices = braid.left.things + braid.right.things
@@ -103,14 +110,12 @@ pub fn hastily_played(morning: Morning) -> Braid {
 fn troubles_left(braid: Braid) -> Int { Tale.all.sum(tale => braid.strand(tale).troubles.size) }
 
 // A braid that wins the morning's gold star.
-pub fn well_played(morning: Morning) -> Braid {
-  Braid.replay(morning, gold_braids[morning.index()]) else panic("refused")
-}
+pub fn well_played(morning: Morning) -> Braid { replayed(morning, gold_braids[morning.index()]) }
 
 pub fn expect_charms(tab: BrowserTab, carried: [Thing]) {
   expect tab.count(css(".charm")) == carried.size
   for i, thing in carried {
-    expect tab.count(css(":not(.charm){" + .charm".repeat(i + 1)} [data-thing={thing.name}]")) == 1
+    expect tab.count(css("{charm(i + 1)} [data-thing={thing.name}]")) == 1
   }
 }
 
@@ -137,8 +142,14 @@ pub fn toasts_in(tab: BrowserTab) -> List<Text> {
   tab.texts(css("[data-kind=info]")).map(text => text.replace(" ×", ""))
 }
 
-// A friend's Friday, which opens on the sea's tale.
-pub const friends_link = "/?braid=friday-ladder-lighthouse-cloud-sheep-kettle-owl-honeypot-octopus-star-lighthouse-cloud-cat-goose-cat-honeypot"
+// A friend's Friday, which opens on the sea's tale. It's spelled as week 1's links always were.
+pub const friends_friday = "friday-ladder-lighthouse-cloud-sheep-kettle-owl-honeypot-octopus-star-lighthouse-cloud-cat-goose-cat-honeypot"
+pub const friends_link = "/?braid={friends_friday}"
+
+// The things are read here, and not by the page's own link.decode.
+pub const friends_things: List<Thing> = friends_friday.split('-')
+  .list()[1..]
+  .map(name => Thing.from_name(name) else panic("no such thing"))
 
 pub fn charm(number: Int) -> Text { ":not(.charm){" + .charm".repeat(number)}" }
 

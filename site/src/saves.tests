@@ -2,8 +2,8 @@
 import json
 import test_tabs { BrowserTab, css, open_tab, wait }
 import ./helpers {
-  carry, expect_charms, fill_storage, go_to, week_key, lost_week, open_stored, week_with, make_room,
-  monday, neat_monday, not_saved, open_saved, prize_on, toasts_in, saved_week,
+  carry, expect_charms, fill_storage, go_to, lost_week, make_room, monday, neat_monday, not_saved,
+  open_saved, open_stored, prize_on, saved_week, toasts_in, week_key, week_with,
 }
 import ./rules/cast { Thing }
 import ./rules/mornings { Morning }

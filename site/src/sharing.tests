@@ -1,7 +1,7 @@
 import test_tabs { BrowserTab, css, open_tab, wait }
 import ./helpers {
-  carry, charm, friends_link, lost_week, monday, not_saved, neat_monday, open_saved, played,
-  prize_on, scrolled_by, saved_week, some_mornings, tuesday, well_played,
+  carry, charm, friends_friday, friends_link, lost_week, monday, neat_monday, not_saved, open_saved,
+  played, prize_on, saved_week, scrolled_by, some_mornings, tuesday, well_played,
 }
 import ./rules/mornings { Morning }
 
@@ -22,7 +22,7 @@ test "a friend reads the same braid from its link, and keeps their own" {
 
   friend.click("Braid your own")
   expect friend.count(css(".charm")) == 1
-  expect friend.attribute(css("#prize-monday"), "aria-label") == "0 happy endings"
+  expect prize_on(friend, :monday) == "0 happy endings"
   friend.click("Hint")
   friend.back()
   expect friend.has_text(css(".speech"), "Somebody has sent you")
@@ -100,20 +100,19 @@ test "the bar shows your own prizes for the week of a friend's braid" {
   tab.store(:local, "week-2", `{"days":[["monday",{"best":1}]]}`)
   tab.visit("/?braid={link.encode(well_played(Morning(2, :monday)))}")
   expect tab.is_visible("Week 2")
-  expect tab.attribute(css("#prize-monday"), "aria-label") == "1 happy ending"
+  expect prize_on(tab, :monday) == "1 happy ending"
   tab.visit("/")
   expect tab.is_visible("Week 1")
 }
 
 test "week 1's links are as they were, and take no number" {
   set_time_limit(120s)
-  friday = "friday-ladder-lighthouse-cloud-sheep-kettle-owl-honeypot-octopus-star-lighthouse-cloud-cat-goose-cat-honeypot"
-  tab = open_tab("/?braid={friday}")
+  tab = open_tab(friends_link)
   expect tab.is_visible("Week 1") and tab.attribute("Friday", "aria-pressed") == "true"
   expect tab.texts(css(".label small")) == ["ends happily", "ends happily", "ends happily"]
   expect tab.texts(css(".count")) == ["15 of 15 crossings · 0 twists"]
   for number in [0, 1, 41] {
-    tab.visit("/?braid={number}-{friday}")
+    tab.visit("/?braid={number}-{friends_friday}")
     expect tab.texts(css(".alert")) == [broken_link]
   }
 }

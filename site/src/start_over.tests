@@ -1,8 +1,8 @@
 // What Start over erases, when the page has changed under its question.
 import test_tabs { BrowserTab, open_tab }
 import ./helpers {
-  carry, expect_charms, go_to, monday, neat_monday, picked, prize_on, saved_week, toasts_in,
-  tuesday, week_key, well_played,
+  carry, expect_charms, go_to, in_play, monday, neat_monday, picked, prize_on, saved_week,
+  toasts_in, week_key, well_played,
 }
 import ./rules/braid { Braid }
 import ./rules/cast { Thing }
@@ -37,8 +37,6 @@ test "a yes over another morning erases nothing, unless the other tab has come b
 
 // All the ways for the page to change while it's asking.
 type Meanwhile = nothing | other_turns(Morning) | other_crosses | back_or_forward
-
-const in_play = [monday, tuesday, Morning(2, :monday)]
 
 const meanwhiles: List<Meanwhile> = in_play.map(morning => Meanwhile.other_turns(morning))
   + [:nothing, :other_crosses, :back_or_forward]

@@ -4,7 +4,8 @@ import json
 import random
 import test_tabs { BrowserTab, css, open_tab, wait }
 import ./helpers {
-  carry, expect_charms, go_to, monday, not_saved, picked, prize_on, tuesday, week_key, well_played,
+  carry, expect_charms, go_to, in_play, monday, not_saved, picked, prize_on, replayed, week_key,
+  well_played,
 }
 import ./rules/braid { Braid }
 import ./rules/cast { Thing }
@@ -12,9 +13,6 @@ import ./rules/mornings { Morning }
 import ./rules/week { Week, gold_star, prize_for }
 
 with test_tabs
-
-// With two in one week and one in another, the tabs often meet.
-const in_play = [monday, tuesday, Morning(2, :monday)]
 
 type Seat = first | second
 type Deed = cross(u8) | undo | go_to(u8)
@@ -43,7 +41,7 @@ fn Model.played(self, seat: Seat, morning: Morning) -> Played {
 
 fn Model.braid(self, seat: Seat) -> Braid {
   morning = @players[Int(seat)].morning
-  Braid.replay(morning, @played(seat, morning).carried) else panic("refused")
+  replayed(morning, @played(seat, morning).carried)
 }
 
 fn Model.hold(edit self, seat: Seat, morning: Morning, take played: Played) {
@@ -57,7 +55,7 @@ fn Model.hold(edit self, seat: Seat, morning: Morning, take played: Played) {
 
 fn Model.play(edit self, seat: Seat, carried: [Thing]) {
   morning = @players[Int(seat)].morning
-  prize = prize_for(Braid.replay(morning, carried) else panic("refused"))
+  prize = prize_for(replayed(morning, carried))
   @hold(seat, morning, Played { carried, best: max(prize, @played(seat, morning).best) })
 }
 
@@ -131,7 +129,7 @@ fn begin(tab: BrowserTab) -> Model {
 
   var weeks = [Week(), Week()]
   for morning, played in saved {
-    braid = Braid.replay(morning, played.carried) else panic("refused")
+    braid = replayed(morning, played.carried)
     expect weeks[morning.week - 1].keep(braid, Braid(morning))
     tab.store(:local, week_key(morning.week), json.encode(weeks[morning.week - 1]))
   }

@@ -1,4 +1,4 @@
-import ../helpers { monday }
+import ../helpers { monday, replayed }
 import ./mornings { all_mornings }
 
 fn order(braid: Braid) -> List<Tale> { [braid.left.tale, braid.middle.tale, braid.right.tale] }
@@ -19,7 +19,7 @@ test "the right strand crosses too, but the middle one can't" {
 }
 
 test "only the same side twice running is a twist" {
-  braid = Braid.replay(monday, [:goose, :owl, :sheep, :whale, :cat]) else panic("refused")
+  braid = replayed(monday, [:goose, :owl, :sheep, :whale, :cat])
   expect braid.crossings.map(crossing => crossing.side) == [:left, :left, :left, :right, :left]
   expect braid.twists() == 2
   expect braid.would_twist(:left) and not braid.would_twist(:right)

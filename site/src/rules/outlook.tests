@@ -1,4 +1,4 @@
-import ../helpers { monday, played }
+import ../helpers { monday, played, replayed }
 import ./mornings { Morning }
 
 expect outlook(Braid(monday), :ladder)
@@ -7,7 +7,7 @@ expect outlook(Braid(monday), :ladder)
 expect outlook(Braid(monday), :owl) is none
 
 test "a snag isn't warned of if a visitor can stand in" {
-  braid = Braid.replay(monday, [:sheep, :lighthouse]) else panic("refused")
+  braid = replayed(monday, [:sheep, :lighthouse])
   expect outlook(braid, :ladder)
     == Outlook { thing: :ladder, to: :sea, troubles_mended: 0, snag: none }
 }

@@ -1,4 +1,4 @@
-import ../helpers { first_week, monday, picked, played, well_played }
+import ../helpers { monday, picked, played, replayed, well_played }
 import ./mornings { Morning, all_mornings }
 
 fn finish(braid: Braid) -> Braid {
@@ -14,7 +14,7 @@ test "every morning can end happily with no twists" {
 }
 
 test "she twists the braid when that's the way to save a tale" {
-  var dawdled = Braid.replay(monday, [:goose; 6]) else panic("refused")
+  var dawdled = replayed(monday, [:goose; 6])
   expect finish(dawdled).happy_endings() == 3 and finish(dawdled).twists() > dawdled.twists()
 }
 
@@ -63,7 +63,7 @@ fn expect_exact_hint(braid: Braid, worth: fn(Braid) -> Int) {
 // Random games seldom have a prize left in them, so these are well played until they stray.
 fn strayed(morning: Morning, length: Int, picks: [u8]) -> Braid {
   carried = well_played(morning).carried()[..length - picks.size]
-  var braid = Braid.replay(morning, carried) else panic("refused")
+  var braid = replayed(morning, carried)
   for pick in picks { expect braid.cross(picked(braid, pick)) }
   braid
 }

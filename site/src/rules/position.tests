@@ -1,4 +1,4 @@
-import ../helpers { first_week, monday, played, well_played }
+import ../helpers { monday, played, replayed, well_played }
 import ./mornings { Morning, all_mornings }
 import ./week { prize_for }
 
@@ -23,7 +23,7 @@ test "a position keeps in step with its braid" (morning: Morning, picks: [u8; 15
 test "and with one that wins a gold star" { expect_in_step(well_played(each(all_mornings))) }
 
 test "the order in which things arrived makes no difference to a position" {
-  one = Braid.replay(monday, [:goose, :goose, :goose, :goose]) else panic("refused")
+  one = replayed(monday, [:goose, :goose, :goose, :goose])
   other = Braid(monday)
   expect one.strand(:farm).things != other.strand(:farm).things
   expect standing_of(one.strand(:farm)) == standing_of(other.strand(:farm))

@@ -1,4 +1,4 @@
-import ../helpers { first_week, friday, monday, played, well_played }
+import ../helpers { friday, monday, played, replayed, well_played }
 import ./braid { Braid }
 import ./mornings { Morning, all_mornings }
 import ./position { position_of }
@@ -11,7 +11,7 @@ test "a thing with two of a tale's needs counts once, and one that it has doesn'
 }
 
 test "fourteen goose crossings put every heart out of reach" {
-  dawdled = position_of(Braid.replay(monday, [:goose; 14]) else panic("refused"))
+  dawdled = position_of(replayed(monday, [:goose; 14]))
   expect is_out_of_reach(dawdled, 1) and not is_out_of_reach(dawdled, 0)
 }
 

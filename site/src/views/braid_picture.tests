@@ -1,5 +1,5 @@
 import test_tabs { css, open_tab }
-import ../helpers { carry, monday, open_saved, some_mornings, well_played }
+import ../helpers { carry, charm, monday, open_saved, some_mornings, well_played }
 
 with test_tabs
 
@@ -51,10 +51,10 @@ test "a finished braid shows every lock and charm, in order and in its strand's 
   }
 
   for i, crossing in braid.crossings {
-    charm = ":not(.charm){" + .charm".repeat(i + 1)}.tale-{crossing.over.name}"
-    expect tab.attribute(css("{charm} [data-thing]"), "data-thing") == crossing.thing.name
+    drawn = "{charm(i + 1)}.tale-{crossing.over.name}"
+    expect tab.attribute(css("{drawn} [data-thing]"), "data-thing") == crossing.thing.name
     x = if crossing.side == :left { 98 } else { 222 }
-    expect tab.attribute(css(charm), "transform") == "translate({x} {219 + 30 * i})"
+    expect tab.attribute(css(drawn), "transform") == "translate({x} {219 + 30 * i})"
   }
 }
 
@@ -76,9 +76,9 @@ test "the whole braid fits in a window of any shape" {
 
       // It sticks 10 pixels below the top.
       expect picture.height <= F64(height - 10)
-      for charm in tab.bounding_boxes(css(".charm circle.ribbon, .bow")) {
-        expect picture.x <= charm.x and charm.x + charm.width <= picture.x + picture.width
-        expect picture.y <= charm.y and charm.y + charm.height <= picture.y + picture.height
+      for box in tab.bounding_boxes(css(".charm circle.ribbon, .bow")) {
+        expect picture.x <= box.x and box.x + box.width <= picture.x + picture.width
+        expect picture.y <= box.y and box.y + box.height <= picture.y + picture.height
       }
     }
   }

@@ -1,18 +1,13 @@
 // What the reader and the braid show of flying visits.
 import test_tabs { BrowserTab, css, open_tab }
-import ../helpers { carry, charm, friday, monday, open_saved }
-import ../rules/braid { Braid }
+import ../helpers {
+  carry, charm, friday, friends_link, friends_things, monday, open_saved, replayed,
+}
 import ../rules/cast { Tale, Thing }
 import ../rules/mornings { Morning }
 import ../words/narration { passages }
 
 with test_tabs
-
-// The cat flies through the sea's tale at crossings 12 and 14.
-const cat_visit: List<Thing> = [
-  :ladder, :lighthouse, :cloud, :sheep, :kettle, :owl, :honeypot, :octopus, :star, :lighthouse,
-  :cloud, :cat, :goose, :cat, :honeypot,
-]
 
 fn open_link(day: Str, carried: [Thing]) -> BrowserTab {
   open_tab("/?braid={day}-{carried.map(thing => thing.name).join("-")}", browser: "friend")
@@ -37,7 +32,7 @@ fn rows_in(tab: BrowserTab, tale: Tale) -> List<Text> {
 
 // The same, for a tale that has a row for each crossing.
 fn unjoined(morning: Morning, carried: [Thing], tale: Tale) -> List<Text> {
-  braid = Braid.replay(morning, carried) else panic("refused")
+  braid = replayed(morning, carried)
   passages(braid.strand(tale))[1..].map(passage => {
     "{passage.crossing}: {passage.remarks.map(said => said.words).join(" ")}"
   })
@@ -104,20 +99,21 @@ test "it isn't a flying visit if other crossings touch the tale meanwhile" {
   expect rows == unjoined(monday, carried, :moon)
 }
 
+// On the friend's Friday, the cat flies through the sea's tale at crossings 12 and 14.
 test "a friend's braid has its flying visit joined, and no other row changed" {
-  tab = open_link("friday", cat_visit)
-  sea = unjoined(friday, cat_visit, :sea)
+  tab = open_tab(friends_link)
+  sea = unjoined(friday, friends_things, :sea)
   expect sea[6].starts_with("11: ") and sea[9].starts_with("15: ")
   visit = "12, 14: The fiddling cat looked in from Midnight Hill, and went dancing on to the farm."
   expect rows_in(tab, :sea) == sea[..7] + [visit] + sea[9..]
   expect tab.count(css(".passages li")) == 11
-  expect rows_in(tab, :farm) == unjoined(friday, cat_visit, :farm)
-  expect rows_in(tab, :moon) == unjoined(friday, cat_visit, :moon)
+  expect rows_in(tab, :farm) == unjoined(friday, friends_things, :farm)
+  expect rows_in(tab, :moon) == unjoined(friday, friends_things, :moon)
 }
 
 test "either charm brings the visit's row into view, and marks it and both charms" {
   set_time_limit(120s)
-  tab = open_link("friday", cat_visit)
+  tab = open_tab(friends_link)
   tab.resize(1100, 620)
   turn_to_tale(tab, :sea)
   expect tab.bounding_box(css("#passage-12")).y > 620.0

@@ -1,7 +1,7 @@
 import test_tabs { BrowserTab, css, open_tab, wait }
 import ../helpers {
-  carry, first_week, friday, hastily_played, monday, neat_monday, open_saved, some_mornings,
-  thursday, turn_to, well_played,
+  carry, first_week, friday, hastily_played, monday, neat_monday, open_saved, prize_on,
+  some_mornings, thursday, turn_to, well_played,
 }
 import ../rules/cast { Thing }
 import ../rules/mornings { Morning }
@@ -67,7 +67,7 @@ test "undo retraces any morning's braid, and spares its prize" {
     expect tab.texts(css(".tale")) == cards
   }
 
-  expect tab.attribute(css("#prize-{morning.day.name}"), "aria-label") == "a gold star"
+  expect prize_on(tab, morning.day) == "a gold star"
 }
 
 test "starting over combs out this morning's braid, and no other" {
@@ -108,7 +108,7 @@ test "her hints keep their promise" {
     wait(1s)
   }
 
-  expect tab.attribute(css("#prize-friday"), "aria-label") == "a gold star"
+  expect prize_on(tab, :friday) == "a gold star"
 }
 
 test "one hint never promises less than the last" {
@@ -126,7 +126,7 @@ test "a hint promises no more than can still be won" {
   tab.click("Hint")
   expect tab.has_text(css(".speech"), "I can see 1 happy ending that way.")
   tab.click(css(".hinted"))
-  expect tab.attribute(css("#prize-monday"), "aria-label") == "1 happy ending"
+  expect prize_on(tab, :monday) == "1 happy ending"
 }
 
 test "a hint goes when the braid changes under it" {
@@ -180,7 +180,7 @@ test "after Friday's octopus she sees all three happy endings, but no gold star"
     .map(noun => "If it were me, I’d carry the {noun}. I can see 3 happy endings that way.")
     .has(ask(tab))
   follow_hints_to_the_bell(tab)
-  expect tab.attribute(css("#prize-friday"), "aria-label") == "3 happy endings"
+  expect prize_on(tab, :friday) == "3 happy endings"
 }
 
 const gold_promise = "I can see 3 happy endings that way. The gold star can be won, too!"
@@ -190,7 +190,7 @@ test "of the things that keep Thursday's gold star, she names the one that mends
   tab = open_saved(thursday, [:sheep, :cloud])
   expect ask(tab) == "If it were me, I’d carry the sheep. {gold_promise}"
   follow_hints_to_the_bell(tab)
-  expect tab.attribute(css("#prize-thursday"), "aria-label") == "a gold star"
+  expect prize_on(tab, :thursday) == "a gold star"
 }
 
 test "she finds the one happy ending that's left in a muddled Friday" {
@@ -246,7 +246,7 @@ test "a hasty week goes from gold stars to no hearts, and the next starts gently
     carry(tab, hastily_played(morning).carried())
   }
 
-  expect first_week[1..].map(it => tab.attribute(css("#prize-{it.day.name}"), "aria-label") else "")
+  expect first_week[1..].map(it => prize_on(tab, it.day) else "")
     == ["a gold star", "2 happy endings", "1 happy ending", "0 happy endings"]
   tab.click("On to week 2")
   expect tab.is_visible("Week 2") and tab.attribute("Monday", "aria-pressed") == "true"

@@ -1,14 +1,16 @@
 // Where the page is scrolled once a strand of the braid has been clicked.
 import test_tabs { BrowserTab, css, open_tab, wait }
 import ../art/weave
-import ../helpers { charm, friends_link, monday, neat_monday, open_saved, scrolled_by }
+import ../helpers {
+  charm, friday, friends_link, friends_things, monday, neat_monday, open_saved, replayed,
+  scrolled_by,
+}
 import ../rules/braid { Braid }
 import ../rules/cast { Tale }
-import ../rules/link
 
 with test_tabs
 
-const friends_braid = link.decode(friends_link["/?braid=".size..]) else panic("it's a whole link")
+const friends_braid = replayed(friday, friends_things)
 
 fn scroll(tab: BrowserTab, down: F64) {
   tab.scroll_by(css("html"), 0.0, down)
@@ -60,7 +62,7 @@ test "the next tale opens at its beginning, after one has been read to the end" 
 
 test "so does a tale whose strand is clicked below the cards" {
   set_time_limit(120s)
-  braid = Braid.replay(monday, neat_monday[..14]) else panic("refused")
+  braid = replayed(monday, neat_monday[..14])
   tab = open_saved(monday, braid.carried())
   tab.resize(320, 640)
   scroll(tab, 9999.0)

@@ -1,5 +1,5 @@
 import test_tabs { BrowserTab, css, open_tab }
-import ../helpers { carry, neat_monday, open_saved, played, some_mornings, well_played }
+import ../helpers { carry, neat_monday, open_saved, played, replayed, some_mornings, well_played }
 import ../rules/braid { Braid }
 import ../rules/cast { Thing }
 import ../rules/mornings { Morning }
@@ -126,6 +126,6 @@ test "so does each strand of a well played morning, halfway and at the bell" {
   set_time_limit(120s)
   morning = each(some_mornings)
   carried = well_played(morning).carried()[..each(8, 15)]
-  braid = Braid.replay(morning, carried) else panic("refused")
+  braid = replayed(morning, carried)
   expect_whole_tales(open_saved(morning, carried), braid)
 }

@@ -1,7 +1,7 @@
-import test_tabs { BrowserTab, css, open_tab, wait }
+import test_tabs { css, open_tab, wait }
 import ../helpers {
-  carry, expect_charms, lost_week, open_stored, week_with, not_saved, friday, monday, neat_monday,
-  open_saved, saved_week, turn_to,
+  carry, expect_charms, lost_week, monday, neat_monday, not_saved, open_saved, open_stored,
+  prize_on, saved_week, turn_to, week_with,
 }
 import ../rules/cast { Thing }
 import ../rules/mornings { Morning }
@@ -24,14 +24,14 @@ test "each morning keeps its own braid, even after a reload" {
 test "a twist costs the gold star, and a prize outlasts starting over" {
   tab = open_tab("/")
   carry(tab, neat_monday[..14])
-  expect tab.attribute(css("#prize-monday"), "aria-label") == "0 happy endings"
+  expect prize_on(tab, :monday) == "0 happy endings"
   carry(tab, [:kettle])
   expect tab.count(css("#prize-monday .won")) == 3
   tab.click("Undo")
   carry(tab, [:owl])
   tab.click("Start over")
   tab.click("Comb it out")
-  expect tab.attribute(css("#prize-monday"), "aria-label") == "a gold star"
+  expect prize_on(tab, :monday) == "a gold star"
 }
 
 // A Monday that ends in each way, which follows the neat one and then strays from it.
@@ -214,7 +214,7 @@ test "it doesn't say so on a first visit, or of a week that can be read" {
   tab = open_stored(week_with("goose"))
   expect not tab.is_visible(lost_week) and tab.attribute("Friday", "aria-pressed") == "true"
   expect_charms(tab, [:whale])
-  expect tab.attribute(css("#prize-friday"), "aria-label") == "a gold star"
+  expect prize_on(tab, :friday) == "a gold star"
 }
 
 test "it says so whatever is wrong with the week, until any tab saves one of its braids" {

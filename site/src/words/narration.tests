@@ -1,4 +1,4 @@
-import ../helpers { first_week, monday, played, well_played }
+import ../helpers { monday, played, replayed, well_played }
 import ../rules/braid { Braid }
 import ../rules/mornings { Morning, all_mornings }
 import ./listener { expect_told_truly }
@@ -12,7 +12,7 @@ fn expect_all_told_truly(braid: Braid) {
 }
 
 test "a tale is told only at the crossings that touch it" {
-  braid = Braid.replay(monday, [:ladder, :lighthouse, :cloud]) else panic("refused")
+  braid = replayed(monday, [:ladder, :lighthouse, :cloud])
   expect passages(braid.strand(:farm)).map(passage => passage.crossing) == [0, 1, 2]
   expect passages(braid.strand(:moon)).map(passage => passage.crossing) == [0, 1, 3]
   expect words_of(passages(braid.strand(:farm))[2]) == [
@@ -23,7 +23,7 @@ test "a tale is told only at the crossings that touch it" {
 }
 
 test "a second visit isn't told as if it were the first" {
-  braid = Braid.replay(monday, [:goose, :goose, :goose]) else panic("refused")
+  braid = replayed(monday, [:goose, :goose, :goose])
   expect passages(braid.strand(:farm))[1..].flat_map(words_of) == [
     "The goose took offence at nothing at all, and went flapping off to Midnight Hill.",
     "Home came the goose, full of tales about Midnight Hill.",

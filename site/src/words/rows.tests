@@ -1,4 +1,4 @@
-import ../helpers { monday, played, well_played }
+import ../helpers { monday, played, replayed, well_played }
 import ../rules/braid { Braid }
 import ../rules/cast { Tale, Thing }
 import ../rules/mornings { Morning, all_mornings }
@@ -8,7 +8,7 @@ import ./narration { passages }
 fn words_of(row: Row) -> List<Text> { row.passage.remarks.map(said => said.words) }
 
 fn on_monday(carried: [Thing], tale: Tale) -> List<Row> {
-  braid = Braid.replay(monday, carried) else panic("refused")
+  braid = replayed(monday, carried)
   rows_of(passages(braid.strand(tale)))
 }
 
@@ -67,6 +67,6 @@ test "so can a reader of a tale that ends happily" {
 test "and of one in which any thing goes to and fro all morning" {
   morning = each(all_mornings)
   for thing in Thing.all.filter(thing => thing.home != morning.middle()) {
-    expect_rows_told_truly(Braid.replay(morning, [thing; 15]) else panic("refused"))
+    expect_rows_told_truly(replayed(morning, [thing; 15]))
   }
 }
