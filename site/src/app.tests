@@ -1,5 +1,5 @@
 import test_tabs { css, open_tab, wait }
-import ./helpers { carry }
+import ./helpers/playing { carry }
 import ./rules/cast { Thing }
 
 with test_tabs

@@ -1,9 +1,12 @@
 // What becomes of braids and prizes when the browser has no room for them.
 import json
 import test_tabs { BrowserTab, css, open_tab, wait }
-import ./helpers {
-  carry, expect_charms, fill_storage, go_to, lost_week, make_room, monday, neat_monday, not_saved,
-  open_saved, open_stored, prize_on, saved_week, toasts_in, week_key, week_with,
+import ./helpers/braids { monday, neat_monday }
+import ./helpers/playing {
+  carry, expect_charms, go_by_bar_or_calendar, lost_week, not_saved, prize_on, toasts_in,
+}
+import ./helpers/stored {
+  fill_storage, make_room, old_week_text, open_with_braid, open_with_week_text, week_key, week_text,
 }
 import ./rules/cast { Thing }
 import ./rules/mornings { Morning }
@@ -11,7 +14,8 @@ import ./rules/year { Save }
 
 with test_tabs
 
-fn tab_with_a_waiting_star() -> BrowserTab {
+// A tab whose Monday has won the gold star while the real storage was full. There's room again now.
+fn star_waiting_in_chromium() -> BrowserTab {
   tab = open_tab("/")
   fill_storage(tab)
   carry(tab, neat_monday)
@@ -20,9 +24,19 @@ fn tab_with_a_waiting_star() -> BrowserTab {
   tab
 }
 
+// The same, but quicker. Only the last crossing is waiting, and the storage was only said to be
+// full.
+fn star_waiting_in_simulated_browser() -> BrowserTab {
+  tab = open_with_braid(monday, neat_monday[..14])
+  tab.set_storage_full(true)
+  carry(tab, neat_monday[14..])
+  tab.set_storage_full(false)
+  tab
+}
+
 test "a gold star that's waiting for room outlasts another tab's morning, and is then saved" {
   set_time_limit(120s)
-  first = tab_with_a_waiting_star()
+  first = star_waiting_in_chromium()
   second = open_tab("/")
   second.click("Tuesday")
   carry(second, [:cat])
@@ -44,7 +58,7 @@ const changed_here = "This braid has been changed in another tab, so here it is 
 
 test "another tab's braid of that same morning stands, and the waiting star is kept" {
   set_time_limit(120s)
-  first = tab_with_a_waiting_star()
+  first = star_waiting_in_chromium()
   carry(open_tab("/"), [:goose])
   expect_charms(first, [:goose])
   expect first.is_visible(changed_here)
@@ -57,17 +71,8 @@ test "another tab's braid of that same morning stands, and the waiting star is k
   expect prize_on(first, :monday) == "a gold star"
 }
 
-// A tab whose Monday is waiting with the gold braid, made without moving to Chromium.
-fn waiting_tab() -> BrowserTab {
-  tab = open_saved(monday, neat_monday[..14])
-  tab.set_storage_full(true)
-  carry(tab, neat_monday[14..])
-  tab.set_storage_full(false)
-  tab
-}
-
 test "a hidden tab says so once, and still says so when the player comes back to it" {
-  first = waiting_tab()
+  first = star_waiting_in_simulated_browser()
   first.hide()
   carry(open_tab("/"), [:kettle])
   open_tab("/").click("Undo")
@@ -84,7 +89,7 @@ test "a hidden tab says so once, and still says so when the player comes back to
 }
 
 test "a tab that's showing some other braid says which one was changed" {
-  first = waiting_tab()
+  first = star_waiting_in_simulated_browser()
   first.set_storage_full(true)
   first.click("Tuesday")
   first.set_storage_full(false)
@@ -94,8 +99,8 @@ test "a tab that's showing some other braid says which one was changed" {
 }
 
 test "a waiting tab that slept through another's braid says so once, and keeps its star" {
-  tab = waiting_tab()
-  tab.store(:local, "week", saved_week(monday, [:goose]), is_heard: false)
+  tab = star_waiting_in_simulated_browser()
+  tab.store(:local, "week", week_text(monday, [:goose]), is_heard: false)
   tab.click(each("Undo", "Monday"))
   expect_charms(tab, [:goose])
   expect toasts_in(tab) == [changed_here]
@@ -105,7 +110,7 @@ test "a waiting tab that slept through another's braid says so once, and keeps i
 }
 
 test "a waiting morning outlasts its week's save being removed or spoiled" {
-  tab = waiting_tab()
+  tab = star_waiting_in_simulated_browser()
   tab.store(:local, "week", each(none, some("\{")))
   expect tab.is_visible(not_saved) and not tab.is_visible(changed_here)
   tab.click("Monday")
@@ -116,8 +121,8 @@ test "a waiting morning outlasts its week's save being removed or spoiled" {
 
 test "an unreadable week plays on unsaved until there's room for its copy" {
   set_time_limit(120s)
-  old_text = week_with("dragon")
-  tab = open_stored(old_text)
+  old_text = old_week_text("dragon")
+  tab = open_with_week_text(old_text)
   fill_storage(tab)
   tab.reload()
   carry(tab, [:ladder])
@@ -167,12 +172,12 @@ test "however much room there is, no unreadable text is lost, and no other week 
   if room == 1000 { expect is_replaced }
 
   // An undo needs no room.
-  go_to(tab, sound)
+  go_by_bar_or_calendar(tab, sound)
   tab.click("Undo")
   expect Save(tab.stored(:local, week_key(sound.week))).week.braid(sound).carried() == [Thing.goose]
 
   make_room(tab)
-  go_to(tab, spoiled)
+  go_by_bar_or_calendar(tab, spoiled)
   expect tab.count(css(".alert")) == 0 and tab.stored(:local, "{key}.unread") == old_text
   expect (earlier + [old_text]).all(text => stored_texts(tab).count(other => other == text) == 1)
   tab.reload()

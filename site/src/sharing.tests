@@ -1,8 +1,9 @@
 import test_tabs { BrowserTab, css, open_tab, wait }
-import ./helpers {
-  carry, charm, friends_friday, friends_link, lost_week, monday, neat_monday, not_saved, open_saved,
-  played, prize_on, saved_week, scrolled_by, some_mornings, tuesday, well_played,
+import ./helpers/braids {
+  friends_friday, friends_link, monday, neat_monday, played, some_mornings, tuesday, well_played,
 }
+import ./helpers/playing { carry, charm, lost_week, not_saved, prize_on, scrolled_by }
+import ./helpers/stored { open_with_braid, week_text }
 import ./rules/mornings { Morning }
 
 with test_tabs
@@ -30,7 +31,7 @@ test "a friend reads the same braid from its link, and keeps their own" {
 
 test "a link opens the morning that it was made on" {
   morning = each(some_mornings)
-  tab = open_saved(morning, played(morning, [5; 15]).carried())
+  tab = open_with_braid(morning, played(morning, [5; 15]).carried())
   tab.click("Copy link")
   (_, some(query)) = (tab.copied() else "").cut('?') else panic("the link has no query")
 
@@ -43,7 +44,7 @@ test "a link opens the morning that it was made on" {
 }
 
 test "reading a friend's braid saves nothing" {
-  tab = open_saved(tuesday, [:cat])
+  tab = open_with_braid(tuesday, [:cat])
   before = tab.stored(:local, "week")
   tab.visit("/?braid=monday-{neat_monday.map(thing => thing.name).join("-")}")
   tab.click(css(".label.tale-sea"))
@@ -71,7 +72,7 @@ fn all_three_tales(tab: BrowserTab) -> List<Text> {
 test "a later week's link has its number, and shows that week without saving anything" {
   set_time_limit(120s)
   braid = well_played(Morning(7, :wednesday))
-  tab = open_saved(braid.morning, braid.carried()[..14])
+  tab = open_with_braid(braid.morning, braid.carried()[..14])
   carry(tab, braid.carried()[14..])
   tab.click("Copy link")
   (_, some(rest)) = (tab.copied() else "").cut_text("?braid=7-wednesday-") else panic("no week")
@@ -154,7 +155,7 @@ test "nothing that another tab does moves a friend's braid, even if a message ab
   message = each(none, some(not_saved), some(lost_week))
   tab = open_tab(friends_link)
   tab.resize(width, height)
-  tab.store(:local, "week", saved_week(monday, neat_monday[..13]))
+  tab.store(:local, "week", week_text(monday, neat_monday[..13]))
   if message == not_saved {
     tab.click("Monday")
     tab.set_storage_full(true)

@@ -1,9 +1,8 @@
 // What Start over erases, when the page has changed under its question.
 import test_tabs { BrowserTab, open_tab }
-import ./helpers {
-  carry, expect_charms, go_to, in_play, monday, neat_monday, picked, prize_on, saved_week,
-  toasts_in, week_key, well_played,
-}
+import ./helpers/braids { in_play, monday, neat_monday, picked, well_played }
+import ./helpers/playing { carry, expect_charms, go_by_bar_or_calendar, prize_on, toasts_in }
+import ./helpers/stored { week_key, week_text }
 import ./rules/braid { Braid }
 import ./rules/cast { Thing }
 import ./rules/link
@@ -56,7 +55,7 @@ test "whatever happens while it asks, a yes erases only the braid that's on the 
   tab = open_tab("/?braid={link.encode(well_played(monday))}")
   tab.click("Braid your own")
   other = open_tab("/")
-  other.store(:local, "week-2", saved_week(in_play[2], [:goose]))
+  other.store(:local, "week-2", week_text(in_play[2], [:goose]))
   other.click("Tuesday")
   carry(other, [:cat])
   other.click("Monday")
@@ -69,7 +68,7 @@ test "whatever happens while it asks, a yes erases only the braid that's on the 
     match event {
       :nothing => {}
       :other_turns(morning) => {
-        go_to(other, morning)
+        go_by_bar_or_calendar(other, morning)
         shown = morning
       }
       :other_crosses => carry(other, [picked(saved_braid(other, shown), 0)])

@@ -3,10 +3,9 @@
 import json
 import random
 import test_tabs { BrowserTab, css, open_tab, wait }
-import ./helpers {
-  carry, expect_charms, go_to, in_play, monday, not_saved, picked, prize_on, replayed, week_key,
-  well_played,
-}
+import ./helpers/braids { in_play, monday, picked, replayed, well_played }
+import ./helpers/playing { carry, expect_charms, go_by_bar_or_calendar, not_saved, prize_on }
+import ./helpers/stored { week_key }
 import ./rules/braid { Braid }
 import ./rules/cast { Thing }
 import ./rules/mornings { Morning }
@@ -85,7 +84,7 @@ fn take_step(edit model: Model, tab: BrowserTab, step: Step) {
   match step.deed {
     :go_to(pick) => {
       morning = in_play[Int(pick) % in_play.size]
-      go_to(tab, morning)
+      go_by_bar_or_calendar(tab, morning)
       model.players[Int(step.seat)].morning = morning
       model.players[Int(step.seat)].is_morning_waiting = true
     }

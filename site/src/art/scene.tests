@@ -1,5 +1,7 @@
 import test_tabs { BrowserTab, css, open_tab }
-import ../helpers { carry, friday, open_saved, played, saved_week, well_played }
+import ../helpers/braids { friday, played, well_played }
+import ../helpers/playing { carry }
+import ../helpers/stored { open_with_braid, week_text }
 import ../rules/braid { Braid }
 import ../rules/cast { Thing }
 import ../rules/mornings { Morning }
@@ -47,13 +49,13 @@ fn expect_picture(tab: BrowserTab, picture: Str, troubles: [Trouble]) {
 }
 
 test "the storm still blows and the mast is still down while the captain hangs in the ropes" {
-  tab = open_saved(friday, [:whale, :cat, :octopus])
+  tab = open_with_braid(friday, [:whale, :cat, :octopus])
   expect_picture(tab, ".tale-sea .scene", [:storm, :mast, :tangle])
   expect_picture(tab, ".tale-moon .scene", [:chill])
 }
 
 test "the farmer stays in the hayloft, in the dark, while the frost comes and goes" {
-  tab = open_saved(friday, [:ladder, :cat, :sheep])
+  tab = open_with_braid(friday, [:ladder, :cat, :sheep])
   expect_picture(tab, ".tale-farm .scene", [:gloom, :hayloft, :frost])
   carry(tab, [:kettle])
   expect_picture(tab, ".tale-farm .scene", [:gloom, :hayloft])
@@ -106,13 +108,13 @@ test "a card shows every combination of troubles that can come up" {
   expect braids.size == 7 * 2 * 2 - if tale == :sea { 2 } else { 0 }
   tab = open_tab("/")
   for troubles, braid in braids {
-    tab.store(:local, "week", saved_week(braid.morning, braid.carried()))
+    tab.store(:local, "week", week_text(braid.morning, braid.carried()))
     expect_picture(tab, ".tale-{tale.name} .scene", troubles)
   }
 }
 
 fn expect_picture_book(braid: Braid) {
-  tab = open_saved(braid.morning, braid.carried())
+  tab = open_with_braid(braid.morning, braid.carried())
   for tale in Tale.all {
     tab.click(css(".label.tale-{tale.name}"))
     lines = braid.strand(tale).lines

@@ -1,4 +1,4 @@
-import ../helpers { monday, played, replayed }
+import ../helpers/braids { monday, played, replayed }
 import ../rules/mornings { Morning }
 
 test "a strand's lanes follow its crossings" {

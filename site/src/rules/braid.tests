@@ -1,4 +1,4 @@
-import ../helpers { monday, replayed }
+import ../helpers/braids { monday, replayed }
 import ./mornings { all_mornings }
 
 fn order(braid: Braid) -> List<Tale> { [braid.left.tale, braid.middle.tale, braid.right.tale] }

@@ -1,4 +1,4 @@
-import ../helpers { played }
+import ../helpers/braids { played }
 import ./cast { Tale }
 
 test "every finished braid's link opens, with the same three tales" (

@@ -1,6 +1,6 @@
 import codec
 import sha256
-import ../helpers { hastily_played }
+import ../helpers/braids { hastily_played }
 import ./week { gold_star, prize_for }
 
 fn troubles_of(morning: Morning, tale: Tale) -> List<Trouble> {

@@ -1,4 +1,4 @@
-import ../helpers { monday, played, replayed }
+import ../helpers/braids { monday, played, replayed }
 import ./mornings { Morning }
 
 expect outlook(Braid(monday), :ladder)

@@ -1,4 +1,4 @@
-import ../helpers { monday, picked, played, replayed, well_played }
+import ../helpers/braids { monday, picked, played, replayed, well_played }
 import ./mornings { Morning, all_mornings }
 
 fn finish(braid: Braid) -> Braid {

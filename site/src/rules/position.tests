@@ -1,4 +1,4 @@
-import ../helpers { monday, played, replayed, well_played }
+import ../helpers/braids { monday, played, replayed, well_played }
 import ./mornings { Morning, all_mornings }
 import ./week { prize_for }
 

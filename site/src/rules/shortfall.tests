@@ -1,4 +1,4 @@
-import ../helpers { friday, monday, played, replayed, well_played }
+import ../helpers/braids { friday, monday, played, replayed, well_played }
 import ./braid { Braid }
 import ./mornings { Morning, all_mornings }
 import ./position { position_of }

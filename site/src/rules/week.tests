@@ -1,4 +1,4 @@
-import ../helpers { played }
+import ../helpers/braids { played }
 
 test "a saved braid comes back with the same three tales" (
   morning: Morning,

@@ -1,4 +1,4 @@
-import ../helpers { played }
+import ../helpers/braids { played }
 import ./mornings { all_mornings }
 
 test "a morning's braid and prize are kept in its own week, and come back from that week's text" (

@@ -1,5 +1,7 @@
 import test_tabs { css, open_tab }
-import ../helpers { carry, charm, monday, open_saved, some_mornings, well_played }
+import ../helpers/braids { monday, some_mornings, well_played }
+import ../helpers/playing { carry, charm }
+import ../helpers/stored { open_with_braid }
 
 with test_tabs
 
@@ -43,7 +45,7 @@ test "a click on a strand reads it, and pointing at a passage marks its charm" {
 
 test "a finished braid shows every lock and charm, in order and in its strand's colour" {
   braid = well_played(each(some_mornings))
-  tab = open_saved(braid.morning, braid.carried())
+  tab = open_with_braid(braid.morning, braid.carried())
   expect tab.count(css(".lock")) == 18 and tab.count(css(".charm")) == 15
   for i, lock in weave.locks(braid) {
     drawn = ":not(.lock){" + .lock".repeat(i + 1)}.tale-{lock.tale.name} .ribbon"
@@ -59,7 +61,7 @@ test "a finished braid shows every lock and charm, in order and in its strand's 
 }
 
 test "the end of the braid stays in view while a tale is read in a short window" {
-  tab = open_saved(monday, well_played(monday).carried())
+  tab = open_with_braid(monday, well_played(monday).carried())
   tab.resize(1100, 620)
   tab.scroll_by(css("#passage-0"), 0.0, 400.0)
   bow = tab.bounding_box(css(".bow"))
@@ -68,7 +70,7 @@ test "the end of the braid stays in view while a tale is read in a short window"
 
 test "the whole braid fits in a window of any shape" {
   set_time_limit(120s)
-  tab = open_saved(monday, well_played(monday).carried())
+  tab = open_with_braid(monday, well_played(monday).carried())
   for width in [320, 719, 720, 1149, 1150, 1920] {
     for height in [320, 620, 1080] {
       tab.resize(width, height)

@@ -1,5 +1,7 @@
 import test_tabs { BrowserTab, css, open_tab }
-import ../helpers { carry, played, saved_week, turn_to }
+import ../helpers/braids { played }
+import ../helpers/playing { carry, go_by_calendar }
+import ../helpers/stored { week_text }
 
 with test_tabs
 
@@ -41,7 +43,7 @@ test "it marks the braids that are begun, and closing it leaves the hint" {
   tab = open_tab("/")
   for week in [2, 3] {
     morning = Morning(week, :tuesday)
-    turn_to(tab, morning)
+    go_by_calendar(tab, morning)
     carry(tab, played(morning, List.filled(week - 1, u8(0))).carried())
   }
 
@@ -85,7 +87,7 @@ test "a save from before there were 40 weeks is week 1" {
 
 test "a saved braid that couldn't have been played isn't marked as begun" {
   tab = open_tab("/")
-  tab.store(:local, "week", saved_week(Morning(1, :monday), [:ladder, :goose]))
+  tab.store(:local, "week", week_text(Morning(1, :monday), [:ladder, :goose]))
   tab.click("Week 1")
   expect_squares(tab, ":has(.begun)", [])
 }
@@ -120,7 +122,7 @@ test "the keyboard opens it at this morning, and reaches any other" {
 test "the bar and the calendar fit any window, with this morning and Close in view" {
   set_time_limit(120s)
   tab = open_tab("/")
-  turn_to(tab, Morning(40, :friday))
+  go_by_calendar(tab, Morning(40, :friday))
   for (width, height) in [
     (320, 320), (320, 640), (640, 320), (720, 800), (740, 800), (770, 800), (1200, 620),
   ] {

@@ -1,8 +1,8 @@
 // What the reader and the braid show of flying visits.
 import test_tabs { BrowserTab, css, open_tab }
-import ../helpers {
-  carry, charm, friday, friends_link, friends_things, monday, open_saved, replayed,
-}
+import ../helpers/braids { friday, friends_link, friends_things, monday, replayed }
+import ../helpers/playing { carry, charm }
+import ../helpers/stored { open_with_braid }
 import ../rules/cast { Tale, Thing }
 import ../rules/mornings { Morning }
 import ../words/narration { passages }
@@ -94,7 +94,7 @@ test "a goose that goes to and fro makes seven visits to each tale, however the 
 
 test "it isn't a flying visit if other crossings touch the tale meanwhile" {
   carried: List<Thing> = [:goose, :owl, :honeypot, :goose]
-  rows = rows_in(open_saved(monday, carried), :moon)
+  rows = rows_in(open_with_braid(monday, carried), :moon)
   expect rows.map(row => copy row.cut(':').0) == ["1", "2", "3", "4"]
   expect rows == unjoined(monday, carried, :moon)
 }
@@ -129,7 +129,7 @@ test "either charm brings the visit's row into view, and marks it and both charm
 }
 
 test "both charms are marked however the row came to be, and only while it is" {
-  tab = open_saved(monday, [:goose, :kettle, :goose, :sheep])
+  tab = open_with_braid(monday, [:goose, :kettle, :goose, :sheep])
   tab.click(css(charm(1)))
   expect tab.count(css(".reader.tale-moon")) == 1
   expect_marked(tab, [1, 3])
@@ -144,7 +144,7 @@ test "both charms are marked however the row came to be, and only while it is" {
 test "a later week's visit leaves another tale's rows and picture alone" {
   morning = Morning(7, :wednesday)
   carried: List<Thing> = [:kettle, :ladder, :kettle]
-  tab = open_saved(morning, carried)
+  tab = open_with_braid(morning, carried)
   expect rows_in(tab, :moon)
     == ["1, 3: The kettle looked in from the sea, and went clattering on to the farm."]
   expect rows_in(tab, :farm) == unjoined(morning, carried, :farm)
@@ -153,7 +153,7 @@ test "a later week's visit leaves another tale's rows and picture alone" {
 }
 
 test "a visitor that mends a trouble keeps its two rows, its picture and its own charms" {
-  tab = open_saved(monday, [:ladder, :ladder])
+  tab = open_with_braid(monday, [:ladder, :ladder])
   expect rows_in(tab, :moon) == unjoined(monday, [:ladder, :ladder], :moon)
   expect tab.attribute(css("#passage-1 .scene"), "data-troubles") == "chill"
   for number in [1, 2] {
@@ -164,7 +164,7 @@ test "a visitor that mends a trouble keeps its two rows, its picture and its own
 
 test "the widest numbers fit on one line, in their row and clear of its words" {
   set_time_limit(120s)
-  tab = open_saved(monday, [:goose; 15])
+  tab = open_with_braid(monday, [:goose; 15])
   turn_to_tale(tab, :farm)
   for width in [320, 719, 720, 1280] {
     tab.resize(width, 800)

@@ -1,8 +1,9 @@
 import test_tabs { BrowserTab, css, open_tab, wait }
-import ../helpers {
-  carry, first_week, friday, hastily_played, monday, neat_monday, open_saved, prize_on,
-  some_mornings, thursday, turn_to, well_played,
+import ../helpers/braids {
+  first_week, friday, hastily_played, monday, neat_monday, some_mornings, thursday, well_played,
 }
+import ../helpers/playing { carry, go_by_calendar, prize_on }
+import ../helpers/stored { open_with_braid }
 import ../rules/cast { Thing }
 import ../rules/mornings { Morning }
 
@@ -55,7 +56,7 @@ test "starting over asks first" {
 test "undo retraces any morning's braid, and spares its prize" {
   set_time_limit(120s)
   morning = each(first_week)
-  tab = open_saved(morning, [])
+  tab = open_with_braid(morning, [])
   var shown = List<List<Text>>()
   for thing in well_played(morning).carried() {
     shown.push(tab.texts(css(".tale")))
@@ -71,7 +72,7 @@ test "undo retraces any morning's braid, and spares its prize" {
 }
 
 test "starting over combs out this morning's braid, and no other" {
-  tab = open_saved(monday, [:ladder, :whale])
+  tab = open_with_braid(monday, [:ladder, :whale])
   tab.click("Tuesday")
   carry(tab, [:cat])
   tab.click("Start over")
@@ -84,7 +85,7 @@ test "starting over combs out this morning's braid, and no other" {
 test "the bell opens the tale that was given the last thing, and leads on to the next morning" {
   day = each(0..10)
   braid = well_played(some_mornings[day])
-  tab = open_saved(braid.morning, braid.carried())
+  tab = open_with_braid(braid.morning, braid.carried())
   expect tab.texts(css("[aria-selected=true] b")) == [braid.crossings[14].under.title]
   onward = [
     "On to Tuesday", "On to Wednesday", "On to Thursday", "On to Friday", "On to week 2",
@@ -112,7 +113,7 @@ test "her hints keep their promise" {
 }
 
 test "one hint never promises less than the last" {
-  tab = open_saved(friday, [:sheep, :star, :lighthouse])
+  tab = open_with_braid(friday, [:sheep, :star, :lighthouse])
   for _ in 0..2 {
     tab.click("Hint")
     expect tab.has_text(css(".speech"), "I can see 3 happy endings that way.")
@@ -122,7 +123,7 @@ test "one hint never promises less than the last" {
 }
 
 test "a hint promises no more than can still be won" {
-  tab = open_saved(monday, neat_monday[..7] + List.filled(7, Thing.owl))
+  tab = open_with_braid(monday, neat_monday[..7] + List.filled(7, Thing.owl))
   tab.click("Hint")
   expect tab.has_text(css(".speech"), "I can see 1 happy ending that way.")
   tab.click(css(".hinted"))
@@ -140,7 +141,7 @@ test "a hint goes when the braid changes under it" {
 }
 
 test "she carries on braiding when all three are mended early" {
-  tab = open_saved(monday, neat_monday[..14])
+  tab = open_with_braid(monday, neat_monday[..14])
   expect tab.has_text(css(".speech"), "All three mended") and tab.count(css(".thing")) == 12
 }
 
@@ -152,7 +153,7 @@ test "she owns up when it's too late for a happy ending" {
 }
 
 test "she sees the happy endings again once a hopeless braid is combed out" {
-  tab = open_saved(monday, [:goose; 14])
+  tab = open_with_braid(monday, [:goose; 14])
   tab.click("Hint")
   tab.click("Start over")
   tab.click("Comb it out")
@@ -175,7 +176,7 @@ fn follow_hints_to_the_bell(tab: BrowserTab) {
 
 test "after Friday's octopus she sees all three happy endings, but no gold star" {
   set_time_limit(120s)
-  tab = open_saved(friday, [:octopus])
+  tab = open_with_braid(friday, [:octopus])
   expect ["ladder", "goose", "honeypot"]
     .map(noun => "If it were me, I’d carry the {noun}. I can see 3 happy endings that way.")
     .has(ask(tab))
@@ -187,19 +188,21 @@ const gold_promise = "I can see 3 happy endings that way. The gold star can be w
 
 test "of the things that keep Thursday's gold star, she names the one that mends something" {
   set_time_limit(120s)
-  tab = open_saved(thursday, [:sheep, :cloud])
+  tab = open_with_braid(thursday, [:sheep, :cloud])
   expect ask(tab) == "If it were me, I’d carry the sheep. {gold_promise}"
   follow_hints_to_the_bell(tab)
   expect prize_on(tab, :thursday) == "a gold star"
 }
 
 test "she finds the one happy ending that's left in a muddled Friday" {
-  tab = open_saved(friday, [:octopus, :goose, :octopus, :goose, :octopus, :star, :kettle, :sheep])
+  tab = open_with_braid(friday, [
+    :octopus, :goose, :octopus, :goose, :octopus, :star, :kettle, :sheep,
+  ])
   expect ask(tab) == "If it were me, I’d carry the kettle. I can see 1 happy ending that way."
 }
 
 test "a hopeless Monday has a gold star in it again once it's combed out" {
-  tab = open_saved(monday, [:goose; 14])
+  tab = open_with_braid(monday, [:goose; 14])
   expect ask(tab)
     == "If it were me, I’d carry the lighthouse. But I can’t see a happy ending from here, unless we undo a little."
   tab.click("Start over")
@@ -211,7 +214,7 @@ test "a hopeless Monday has a gold star in it again once it's combed out" {
 
 test "asking and undoing don't change the hint that a braid gets" {
   set_time_limit(120s)
-  tab = open_saved(friday, [:sheep, :star, :lighthouse])
+  tab = open_with_braid(friday, [:sheep, :star, :lighthouse])
   tab.click("Hint")
   tab.click(css(".hinted"))
   wait(1s)
@@ -226,7 +229,7 @@ test "asking and undoing don't change the hint that a braid gets" {
 
 test "the hardest hint of the week is right too" {
   set_time_limit(120s)
-  tab = open_saved(friday, [:lighthouse, :star])
+  tab = open_with_braid(friday, [:lighthouse, :star])
   expect ask(tab).ends_with("I can see 2 happy endings that way.")
 }
 
@@ -256,7 +259,7 @@ test "a hasty week goes from gold stars to no hearts, and the next starts gently
 test "her hints win the last morning's gold star, and then it's the holidays" {
   set_time_limit(120s)
   tab = open_tab("/")
-  turn_to(tab, Morning(40, :friday))
+  go_by_calendar(tab, Morning(40, :friday))
   expect_opening(tab, 6, 6)
   expect ask(tab).ends_with(gold_promise)
   follow_hints_to_the_bell(tab)
@@ -274,6 +277,6 @@ test "her hints win the last morning's gold star, and then it's the holidays" {
 
 test "the holidays come however the last braid turns out" {
   last = Morning(40, :friday)
-  tab = open_saved(last, [:owl; 15])
+  tab = open_with_braid(last, [:owl; 15])
   expect tab.has_text(css(".speech"), "a nice outing. And now it’s the holidays!")
 }

@@ -1,10 +1,9 @@
 // Where the page is scrolled once a strand of the braid has been clicked.
 import test_tabs { BrowserTab, css, open_tab, wait }
 import ../art/weave
-import ../helpers {
-  charm, friday, friends_link, friends_things, monday, neat_monday, open_saved, replayed,
-  scrolled_by,
-}
+import ../helpers/braids { friday, friends_link, friends_things, monday, neat_monday, replayed }
+import ../helpers/playing { charm, scrolled_by }
+import ../helpers/stored { open_with_braid }
 import ../rules/braid { Braid }
 import ../rules/cast { Tale }
 
@@ -63,7 +62,7 @@ test "the next tale opens at its beginning, after one has been read to the end" 
 test "so does a tale whose strand is clicked below the cards" {
   set_time_limit(120s)
   braid = replayed(monday, neat_monday[..14])
-  tab = open_saved(monday, braid.carried())
+  tab = open_with_braid(monday, braid.carried())
   tab.resize(320, 640)
   scroll(tab, 9999.0)
   click_strand(tab, braid, :farm, 640)
@@ -91,7 +90,7 @@ test "from anywhere in any window, a strand opens at its beginning, and scrolls 
   set_time_limit(5m)
   (width, height) = each((320, 320), (390, 844), (800, 360), (1280, 720), (1920, 320))
   is_from_cards = each(false, true)
-  tab = open_saved(monday, neat_monday[..14])
+  tab = open_with_braid(monday, neat_monday[..14])
   tab.resize(width, height)
   if not is_from_cards { tab.click("Read") }
 

@@ -1,5 +1,7 @@
 import test_tabs { BrowserTab, css, open_tab }
-import ../helpers { carry, neat_monday, open_saved, played, replayed, some_mornings, well_played }
+import ../helpers/braids { neat_monday, played, replayed, some_mornings, well_played }
+import ../helpers/playing { carry }
+import ../helpers/stored { open_with_braid }
 import ../rules/braid { Braid }
 import ../rules/cast { Thing }
 import ../rules/mornings { Morning }
@@ -119,7 +121,7 @@ test "each strand of any braid shows every arrival, departure and rescue" (
 ) {
   set_time_limit(5m)
   braid = played(morning, picks)
-  expect_whole_tales(open_saved(morning, braid.carried()), braid)
+  expect_whole_tales(open_with_braid(morning, braid.carried()), braid)
 }
 
 test "so does each strand of a well played morning, halfway and at the bell" {
@@ -127,5 +129,5 @@ test "so does each strand of a well played morning, halfway and at the bell" {
   morning = each(some_mornings)
   carried = well_played(morning).carried()[..each(8, 15)]
   braid = replayed(morning, carried)
-  expect_whole_tales(open_saved(morning, carried), braid)
+  expect_whole_tales(open_with_braid(morning, carried), braid)
 }

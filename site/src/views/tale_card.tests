@@ -1,5 +1,7 @@
 import test_tabs { BrowserTab, css }
-import ../helpers { carry, friday, open_saved, played, some_mornings, well_played }
+import ../helpers/braids { friday, played, some_mornings, well_played }
+import ../helpers/playing { carry }
+import ../helpers/stored { open_with_braid }
 import ../rules/braid { Braid }
 import ../words/listener { expect_told_truly }
 
@@ -40,7 +42,7 @@ fn needs_of(strand: Strand) -> Text {
 
 // The reader takes the cards' place at the last crossing, so this stops short of it.
 fn follow_on_the_cards(whole: Braid) {
-  tab = open_saved(whole.morning, [])
+  tab = open_with_braid(whole.morning, [])
   var braid = Braid(whole.morning)
   var heard = Tale.all.map(tale => latest(tab, tale))
   for crossing in whole.crossings[..14] {
@@ -83,7 +85,7 @@ fn expect_inside(tab: BrowserTab, inner: Str, outer: Str) {
 
 test "the cards have room for their words, however wide the window is" {
   set_time_limit(120s)
-  tab = open_saved(friday, [:ladder, :lighthouse, :star])
+  tab = open_with_braid(friday, [:ladder, :lighthouse, :star])
   for width in [320, 340, 360, 414, 719, 720, 900, 1149, 1150, 1600] {
     tab.resize(width, 800)
     expect_inside(tab, ".tale h2 span", ".tale h2")

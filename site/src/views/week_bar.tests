@@ -1,8 +1,7 @@
 import test_tabs { css, open_tab, wait }
-import ../helpers {
-  carry, expect_charms, lost_week, monday, neat_monday, not_saved, open_saved, open_stored,
-  prize_on, saved_week, turn_to, week_with,
-}
+import ../helpers/braids { monday, neat_monday }
+import ../helpers/playing { carry, expect_charms, go_by_calendar, lost_week, not_saved, prize_on }
+import ../helpers/stored { old_week_text, open_with_braid, open_with_week_text, week_text }
 import ../rules/cast { Thing }
 import ../rules/mornings { Morning }
 
@@ -55,7 +54,7 @@ fn monday_with(happy_endings: Int, is_twisted: Bool) -> List<Thing> {
 test "only three happy endings with no twists win a gold star, and any others win hearts" {
   (happy_endings, is_twisted) = (each(0..4), each(false, true))
   carried = monday_with(happy_endings, is_twisted)
-  tab = open_saved(monday, carried[..14])
+  tab = open_with_braid(monday, carried[..14])
   carry(tab, carried[14..])
   expect tab.texts(css(".label small")).count(label => label == "ends happily") == happy_endings
   expect tab.has_text(css(".count"), "· 0 twists") == not is_twisted
@@ -105,8 +104,8 @@ test "starting over spares a morning that another tab has turned to meanwhile" {
 }
 
 test "a tab that slept through another's crossings doesn't erase them" {
-  tab = open_saved(monday, [:ladder])
-  tab.store(:local, "week", saved_week(monday, neat_monday[..13]), is_heard: false)
+  tab = open_with_braid(monday, [:ladder])
+  tab.store(:local, "week", week_text(monday, neat_monday[..13]), is_heard: false)
   carry(tab, [:whale])
   tab.reload()
   expect tab.texts(css(".count")) == ["13 of 15 crossings · 0 twists"]
@@ -120,8 +119,8 @@ test "whatever is pressed in a sleeping tab, it wakes to the braid that's saved"
     each(neat_monday[..13], neat_monday[..1], [Thing.ladder, Thing.whale][..], neat_monday[..])
   presses =
     each(["Carry the owl"][..], ["Undo"][..], ["Start over", "Comb it out"][..], ["Monday"][..])
-  tab = open_saved(monday, neat_monday[..2])
-  tab.store(:local, "week", saved_week(monday, newer), is_heard: false)
+  tab = open_with_braid(monday, neat_monday[..2])
+  tab.store(:local, "week", week_text(monday, newer), is_heard: false)
   for label in presses { tab.click(label) }
   expect_charms(tab, newer)
   expect tab.has_text(css("body"), "changed in another tab") == (presses[0] != "Monday")
@@ -157,7 +156,7 @@ test "a braid can still be made when there's no room to save it" {
 }
 
 test "crossings that there was no room for aren't taken for another tab's" {
-  tab = open_saved(monday, neat_monday[..1])
+  tab = open_with_braid(monday, neat_monday[..1])
   tab.set_storage_full(true)
   carry(tab, neat_monday[1..4])
   tab.click("Undo")
@@ -195,7 +194,7 @@ test "all tabs show the same morning, and a hint doesn't follow them there" {
 }
 
 test "the page says that a week couldn't be read, until a new one is saved" {
-  tab = open_stored(week_with("dragon"))
+  tab = open_with_week_text(old_week_text("dragon"))
   expect tab.texts(css(".alert")) == [lost_week]
   expect tab.attribute("Monday", "aria-pressed") == "true"
   expect tab.count(css(".charm, .prize .won, .prize .star")) == 0
@@ -211,7 +210,7 @@ test "the page says that a week couldn't be read, until a new one is saved" {
 
 test "it doesn't say so on a first visit, or of a week that can be read" {
   expect not open_tab("/").is_visible(lost_week)
-  tab = open_stored(week_with("goose"))
+  tab = open_with_week_text(old_week_text("goose"))
   expect not tab.is_visible(lost_week) and tab.attribute("Friday", "aria-pressed") == "true"
   expect_charms(tab, [:whale])
   expect prize_on(tab, :friday) == "a gold star"
@@ -219,7 +218,7 @@ test "it doesn't say so on a first visit, or of a week that can be read" {
 
 test "it says so whatever is wrong with the week, until any tab saves one of its braids" {
   set_time_limit(120s)
-  tab = open_stored(
+  tab = open_with_week_text(
     each("", "\{", "null", `{"today":"sunday"}`, `{"days":[["monday",{"best":5}]]}`)
   )
   other = open_tab("/")
@@ -231,17 +230,18 @@ test "it says so whatever is wrong with the week, until any tab saves one of its
 }
 
 test "it goes on saying so while the unreadable week is still the one that's saved" {
-  tab = open_stored(week_with("dragon"))
+  tab = open_with_week_text(old_week_text("dragon"))
 
   // Turning to a morning saves no braid.
   tab.click("Monday")
-  expect tab.stored(:local, "week") == week_with("dragon") and tab.is_visible(lost_week)
+  expect tab.stored(:local, "week") == old_week_text("dragon") and tab.is_visible(lost_week)
   tab.set_storage_full(true)
   carry(tab, [:ladder])
-  expect tab.stored(:local, "week") == week_with("dragon") and tab.is_visible(lost_week)
+  expect tab.stored(:local, "week") == old_week_text("dragon") and tab.is_visible(lost_week)
   tab.set_storage_full(false)
   carry(tab, [:whale])
-  expect tab.stored(:local, "week.unread") == week_with("dragon") and not tab.is_visible(lost_week)
+  expect tab.stored(:local, "week.unread") == old_week_text("dragon")
+    and not tab.is_visible(lost_week)
 }
 
 test "an unreadable week costs no other, and only that week says so" {
@@ -249,7 +249,7 @@ test "an unreadable week costs no other, and only that week says so" {
   later = Morning(2, :monday)
   tab = open_tab("/")
   carry(tab, [:whale])
-  turn_to(tab, later)
+  go_by_calendar(tab, later)
   carry(tab, [:goose])
   expect tab.stored(:local, "week-2")
     == `{"today":"monday","days":[["monday",{"carried":["goose"],"best":0}]]}`
@@ -260,17 +260,17 @@ test "an unreadable week costs no other, and only that week says so" {
   expect tab.count(css(".alert")) == 0
 
   carry(tab, [:kettle])
-  turn_to(tab, monday)
+  go_by_calendar(tab, monday)
   expect_charms(tab, [])
   expect tab.texts(css(".alert")) == [lost_week]
   carry(tab, [:ladder])
   expect tab.count(css(".alert")) == 0
-  turn_to(tab, later)
+  go_by_calendar(tab, later)
   expect_charms(tab, [:goose, :kettle])
 }
 
 test "a later week says so too, and its text is kept when it's replaced" {
-  tab = open_saved(Morning(2, :monday), [:goose])
+  tab = open_with_braid(Morning(2, :monday), [:goose])
   tab.store(:local, "week-2", "\{")
   tab.reload()
   expect tab.is_visible("Week 2") and tab.texts(css(".alert")) == [lost_week]
@@ -282,17 +282,17 @@ test "starting over combs out nothing once another tab has left its week" {
   (first, second) = (open_tab("/"), open_tab("/"))
   carry(first, [:ladder])
   first.click("Start over")
-  turn_to(second, Morning(2, :monday))
+  go_by_calendar(second, Morning(2, :monday))
   carry(second, [:ladder])
   first.click("Comb it out")
   expect_charms(second, [:ladder])
-  turn_to(second, monday)
+  go_by_calendar(second, monday)
   expect_charms(second, [:ladder])
 }
 
 test "a page that can't tell which week it was on opens on week 1" {
-  tab = open_saved(Morning(2, :monday), [:goose, :goose])
-  tab.store(:local, "week", saved_week(monday, [:whale]))
+  tab = open_with_braid(Morning(2, :monday), [:goose, :goose])
+  tab.store(:local, "week", week_text(monday, [:whale]))
   expect_charms(tab, [:goose, :goose])
   tab.store(
     :local,
@@ -306,10 +306,10 @@ test "a page that can't tell which week it was on opens on week 1" {
 
 test "a sleeping tab is refused in a later week too, and erases no other week" {
   morning = Morning(2, :monday)
-  tab = open_saved(morning, [:goose])
-  elsewhere = saved_week(monday, [:whale])
+  tab = open_with_braid(morning, [:goose])
+  elsewhere = week_text(monday, [:whale])
   tab.store(:local, "week", elsewhere, is_heard: false)
-  tab.store(:local, "week-2", saved_week(morning, [:goose; 3]), is_heard: false)
+  tab.store(:local, "week-2", week_text(morning, [:goose; 3]), is_heard: false)
   carry(tab, [:whale])
   expect tab.has_text(css("body"), "changed in another tab")
   expect_charms(tab, [:goose; 3])

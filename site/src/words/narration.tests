@@ -1,4 +1,4 @@
-import ../helpers { monday, played, replayed, well_played }
+import ../helpers/braids { monday, played, replayed, well_played }
 import ../rules/braid { Braid }
 import ../rules/mornings { Morning, all_mornings }
 import ./listener { expect_told_truly }
