@@ -1,9 +1,10 @@
-// What becomes of braids and prizes when the browser has no room for them.
+// What the page makes of its saves, and what becomes of braids and prizes when the browser has no
+// room for them or a week can't be read.
 import json
-import test_tabs { BrowserTab, css, open_tab, wait }
+import test_tabs { BrowserTab, css, open_tab }
 import ./helpers/braids { monday, neat_monday }
 import ./helpers/playing {
-  carry, expect_charms, go_by_bar_or_calendar, lost_week, not_saved, prize_on, toasts_in,
+  carry, expect_charms, go_by_bar_or_calendar, go_by_calendar, lost_week, not_saved, prize_on,
 }
 import ./helpers/stored {
   fill_storage, make_room, old_week_text, open_with_braid, open_with_week_text, week_key, week_text,
@@ -14,109 +15,161 @@ import ./rules/year { Save }
 
 with test_tabs
 
-// A tab whose Monday has won the gold star while the real storage was full. There's room again now.
-fn star_waiting_in_chromium() -> BrowserTab {
+test "a saved braid that couldn't have been played starts afresh, and keeps its prize" {
   tab = open_tab("/")
-  fill_storage(tab)
-  carry(tab, neat_monday)
-  expect prize_on(tab, :monday) == "a gold star" and tab.texts(css(".alert")) == [not_saved]
-  make_room(tab)
-  tab
+  tab.store(:local, "week", `{"days":[["monday",{"carried":["ladder","goose"],"best":2}]]}`)
+  tab.reload()
+  carry(tab, [:whale])
+  expect tab.count(css(".charm")) == 1 and tab.count(css("#prize-monday .won")) == 2
 }
 
-// The same, but quicker. Only the last crossing is waiting, and the storage was only said to be
-// full.
-fn star_waiting_in_simulated_browser() -> BrowserTab {
-  tab = open_with_braid(monday, neat_monday[..14])
+test "a page that can't tell which week it was on opens on week 1" {
+  tab = open_with_braid(Morning(2, :monday), [:goose, :goose])
+  tab.store(:local, "week", week_text(monday, [:whale]))
+  expect_charms(tab, [:goose, :goose])
+  tab.store(
+    :local,
+    "morning",
+    each("", "\{", `{"week":41,"day":"monday"}`, `{"week":0,"day":"monday"}`),
+  )
+  tab.reload()
+  expect_charms(tab, [:whale])
+  expect tab.count(css(".alert")) == 0
+}
+
+test "a braid can still be made when there's no room to save it" {
+  tab = open_tab("/")
   tab.set_storage_full(true)
-  carry(tab, neat_monday[14..])
+  carry(tab, [:ladder, :whale])
+  expect tab.count(css(".charm")) == 2
   tab.set_storage_full(false)
-  tab
-}
-
-test "a gold star that's waiting for room outlasts another tab's morning, and is then saved" {
-  set_time_limit(120s)
-  first = star_waiting_in_chromium()
-  second = open_tab("/")
-  second.click("Tuesday")
-  carry(second, [:cat])
-  expect first.attribute("Tuesday", "aria-pressed") == "true"
-  expect_charms(first, [:cat])
-  expect prize_on(first, :monday) == "a gold star" and first.texts(css(".alert")) == [not_saved]
-
-  first.click("Monday")
-  expect_charms(first, neat_monday)
-  expect first.count(css(".alert")) == 0
-  first.reload()
-  expect_charms(first, neat_monday)
-  expect prize_on(first, :monday) == "a gold star"
-  first.click("Tuesday")
-  expect_charms(first, [:cat])
-}
-
-const changed_here = "This braid has been changed in another tab, so here it is as it stands."
-
-test "another tab's braid of that same morning stands, and the waiting star is kept" {
-  set_time_limit(120s)
-  first = star_waiting_in_chromium()
-  carry(open_tab("/"), [:goose])
-  expect_charms(first, [:goose])
-  expect first.is_visible(changed_here)
-  expect prize_on(first, :monday) == "a gold star" and first.texts(css(".alert")) == [not_saved]
-
-  first.click("Tuesday")
-  first.reload()
-  first.click("Monday")
-  expect_charms(first, [:goose])
-  expect prize_on(first, :monday) == "a gold star"
-}
-
-test "a hidden tab says so once, and still says so when the player comes back to it" {
-  first = star_waiting_in_simulated_browser()
-  first.hide()
-  carry(open_tab("/"), [:kettle])
-  open_tab("/").click("Undo")
-  wait(1m)
-  first.show()
-  expect toasts_in(first) == [changed_here]
-
-  // Now that it's in sight, it says so of the next change too, and that message goes by itself.
-  first.click("Dismiss")
-  carry(open_tab("/"), [:kettle])
-  expect toasts_in(first) == [changed_here]
-  wait(6s)
-  expect toasts_in(first).is_empty()
-}
-
-test "a tab that's showing some other braid says which one was changed" {
-  first = star_waiting_in_simulated_browser()
-  first.set_storage_full(true)
-  first.click("Tuesday")
-  first.set_storage_full(false)
-  carry(open_tab("/"), [:kettle])
-  expect first.is_visible("Your braid for week 1’s Monday has been changed in another tab.")
-  expect not first.is_visible(changed_here)
-}
-
-test "a waiting tab that slept through another's braid says so once, and keeps its star" {
-  tab = star_waiting_in_simulated_browser()
-  tab.store(:local, "week", week_text(monday, [:goose]), is_heard: false)
-  tab.click(each("Undo", "Monday"))
-  expect_charms(tab, [:goose])
-  expect toasts_in(tab) == [changed_here]
-  tab.click("Tuesday")
+  carry(tab, [:goose])
   tab.reload()
-  expect prize_on(tab, :monday) == "a gold star"
+  expect tab.count(css(".charm")) == 3
 }
 
-test "a waiting morning outlasts its week's save being removed or spoiled" {
-  tab = star_waiting_in_simulated_browser()
-  tab.store(:local, "week", each(none, some("\{")))
-  expect tab.is_visible(not_saved) and not tab.is_visible(changed_here)
+test "crossings that there was no room for aren't taken for another tab's" {
+  tab = open_with_braid(monday, neat_monday[..1])
+  tab.set_storage_full(true)
+  carry(tab, neat_monday[1..4])
+  tab.click("Undo")
+  expect_charms(tab, neat_monday[..3])
+  tab.set_storage_full(false)
+  carry(tab, neat_monday[3..4])
+  tab.reload()
+  expect_charms(tab, neat_monday[..4])
+}
+
+test "the page says when there's no room, and saves everything once there is" {
+  tab = open_tab("/")
+  tab.click("Friday")
+  tab.set_storage_full(true)
   tab.click("Monday")
+  expect tab.texts(css(".alert")) == [not_saved]
+  carry(tab, [:ladder])
+  expect tab.texts(css(".alert")) == [not_saved]
+  expect_charms(tab, [:ladder])
+
+  tab.set_storage_full(false)
+  press = each("Carry the whale", "Monday")
+  tab.click(press)
+  expect tab.count(css(".alert")) == 0
   tab.reload()
-  expect_charms(tab, neat_monday)
-  expect prize_on(tab, :monday) == "a gold star"
+  expect tab.attribute("Monday", "aria-pressed") == "true"
+  expect_charms(tab, if press == "Monday" { [:ladder] } else { [:ladder, :whale] })
+}
+
+test "a saved week that can't be read starts afresh" {
+  tab = open_tab("/")
+  tab.store(:local, "week", each("\{", `{"days":{"monday":{"carried":["ladder","goose"]}}}`))
+  tab.reload()
+  carry(tab, [:whale])
+  expect tab.count(css(".charm")) == 1
+}
+
+test "the page says that a week couldn't be read, until a new one is saved" {
+  tab = open_with_week_text(old_week_text("dragon"))
+  expect tab.texts(css(".alert")) == [lost_week]
+  expect tab.attribute("Monday", "aria-pressed") == "true"
+  expect tab.count(css(".charm, .prize .won, .prize .star")) == 0
+  tab.reload()
+  expect tab.is_visible(lost_week)
+
+  carry(tab, [:ladder])
+  expect not tab.is_visible(lost_week)
+  tab.reload()
+  expect_charms(tab, [:ladder])
+  expect not tab.is_visible(lost_week)
+}
+
+test "it doesn't say so on a first visit, or of a week that can be read" {
+  expect not open_tab("/").is_visible(lost_week)
+  tab = open_with_week_text(old_week_text("goose"))
+  expect not tab.is_visible(lost_week) and tab.attribute("Friday", "aria-pressed") == "true"
+  expect_charms(tab, [:whale])
+  expect prize_on(tab, :friday) == "a gold star"
+}
+
+test "it says so whatever is wrong with the week, until any tab saves one of its braids" {
+  set_time_limit(120s)
+  tab = open_with_week_text(
+    each("", "\{", "null", `{"today":"sunday"}`, `{"days":[["monday",{"best":5}]]}`)
+  )
+  other = open_tab("/")
+  expect tab.is_visible(lost_week) and other.is_visible(lost_week)
+  other.click("Tuesday")
+  expect tab.is_visible(lost_week) and other.is_visible(lost_week)
+  carry(other, [:cat])
+  expect not tab.is_visible(lost_week) and not other.is_visible(lost_week)
+}
+
+test "it goes on saying so while the unreadable week is still the one that's saved" {
+  tab = open_with_week_text(old_week_text("dragon"))
+
+  // Turning to a morning saves no braid.
+  tab.click("Monday")
+  expect tab.stored(:local, "week") == old_week_text("dragon") and tab.is_visible(lost_week)
+  tab.set_storage_full(true)
+  carry(tab, [:ladder])
+  expect tab.stored(:local, "week") == old_week_text("dragon") and tab.is_visible(lost_week)
+  tab.set_storage_full(false)
+  carry(tab, [:whale])
+  expect tab.stored(:local, "week.unread") == old_week_text("dragon")
+    and not tab.is_visible(lost_week)
+}
+
+test "an unreadable week costs no other, and only that week says so" {
+  set_time_limit(120s)
+  later = Morning(2, :monday)
+  tab = open_tab("/")
+  carry(tab, [:whale])
+  go_by_calendar(tab, later)
+  carry(tab, [:goose])
+  expect tab.stored(:local, "week-2")
+    == `{"today":"monday","days":[["monday",{"carried":["goose"],"best":0}]]}`
+
+  tab.store(:local, "week", (tab.stored(:local, "week") else "").replace("whale", "dragon"))
+  tab.reload()
+  expect_charms(tab, [:goose])
+  expect tab.count(css(".alert")) == 0
+
+  carry(tab, [:kettle])
+  go_by_calendar(tab, monday)
+  expect_charms(tab, [])
+  expect tab.texts(css(".alert")) == [lost_week]
+  carry(tab, [:ladder])
+  expect tab.count(css(".alert")) == 0
+  go_by_calendar(tab, later)
+  expect_charms(tab, [:goose, :kettle])
+}
+
+test "a later week says so too, and its text is kept when it's replaced" {
+  tab = open_with_braid(Morning(2, :monday), [:goose])
+  tab.store(:local, "week-2", "\{")
+  tab.reload()
+  expect tab.is_visible("Week 2") and tab.texts(css(".alert")) == [lost_week]
+  carry(tab, [:goose])
+  expect tab.count(css(".alert")) == 0 and tab.stored(:local, "week-2.unread") == "\{"
 }
 
 test "an unreadable week plays on unsaved until there's room for its copy" {

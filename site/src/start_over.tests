@@ -1,7 +1,9 @@
 // What Start over erases, when the page has changed under its question.
-import test_tabs { BrowserTab, open_tab }
+import test_tabs { BrowserTab, css, open_tab, wait }
 import ./helpers/braids { in_play, monday, neat_monday, picked, well_played }
-import ./helpers/playing { carry, expect_charms, go_by_bar_or_calendar, prize_on, toasts_in }
+import ./helpers/playing {
+  carry, expect_charms, go_by_bar_or_calendar, go_by_calendar, prize_on, toasts_in,
+}
 import ./helpers/stored { week_key, week_text }
 import ./rules/braid { Braid }
 import ./rules/cast { Thing }
@@ -10,6 +12,29 @@ import ./rules/mornings { Morning }
 import ./rules/year { Save }
 
 with test_tabs
+
+test "starting over spares a morning that another tab has turned to meanwhile" {
+  (first, second) = (open_tab("/"), open_tab("/"))
+  carry(first, [:ladder])
+  first.click("Start over")
+  second.click("Tuesday")
+  carry(second, [:cat])
+  first.click("Comb it out")
+  wait(1s)
+  expect second.count(css(".charm")) == 1
+}
+
+test "starting over combs out nothing once another tab has left its week" {
+  (first, second) = (open_tab("/"), open_tab("/"))
+  carry(first, [:ladder])
+  first.click("Start over")
+  go_by_calendar(second, Morning(2, :monday))
+  carry(second, [:ladder])
+  first.click("Comb it out")
+  expect_charms(second, [:ladder])
+  go_by_calendar(second, monday)
+  expect_charms(second, [:ladder])
+}
 
 const nothing_combed = "That braid is no longer here, so nothing was combed out."
 
