@@ -1,10 +1,10 @@
-// What Start over erases, when the page has changed under its question.
+// What Start over erases, even when the page has changed under its question.
 import test_tabs { BrowserTab, css, open_tab, wait }
 import ./helpers/braids { in_play, monday, neat_monday, picked, well_played }
 import ./helpers/playing {
   carry, expect_charms, go_by_bar_or_calendar, go_by_calendar, prize_on, toasts_in,
 }
-import ./helpers/stored { week_key, week_text }
+import ./helpers/stored { open_with_braid, week_key, week_text }
 import ./rules/braid { Braid }
 import ./rules/cast { Thing }
 import ./rules/link
@@ -12,6 +12,28 @@ import ./rules/mornings { Morning }
 import ./rules/year { Save }
 
 with test_tabs
+
+test "starting over asks first" {
+  tab = open_tab("/")
+  carry(tab, [:ladder, :whale])
+  tab.click("Start over")
+  tab.click("Keep it")
+  expect tab.count(css(".charm")) == 2
+  tab.click("Start over")
+  tab.click("Comb it out")
+  expect tab.count(css(".charm")) == 0
+}
+
+test "starting over combs out this morning's braid, and no other" {
+  tab = open_with_braid(monday, [:ladder, :whale])
+  tab.click("Tuesday")
+  carry(tab, [:cat])
+  tab.click("Start over")
+  tab.click("Comb it out")
+  expect tab.count(css(".charm")) == 0
+  tab.click("Monday")
+  expect tab.count(css(".charm")) == 2
+}
 
 test "starting over spares a morning that another tab has turned to meanwhile" {
   (first, second) = (open_tab("/"), open_tab("/"))

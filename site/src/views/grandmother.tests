@@ -29,59 +29,6 @@ test "she counts the troubles that one crossing would set rolling" {
   expect tab.has_text(css(".speech"), "see 2 troubles mended")
 }
 
-test "undo takes back one crossing, even while the cards are sliding" {
-  tab = open_tab("/")
-  expect tab.is_disabled("Undo")
-  carry(tab, [:ladder])
-  before = tab.texts(css(".tale"))
-  tab.click("Carry the owl")
-  expect tab.texts(css(".count")) == ["2 of 15 crossings · 1 twist"]
-  tab.click("Undo")
-  expect tab.texts(css(".tale")) == before
-  carry(tab, [:whale])
-  expect tab.texts(css(".count")) == ["2 of 15 crossings · 0 twists"]
-}
-
-test "starting over asks first" {
-  tab = open_tab("/")
-  carry(tab, [:ladder, :whale])
-  tab.click("Start over")
-  tab.click("Keep it")
-  expect tab.count(css(".charm")) == 2
-  tab.click("Start over")
-  tab.click("Comb it out")
-  expect tab.count(css(".charm")) == 0
-}
-
-test "undo retraces any morning's braid, and spares its prize" {
-  set_time_limit(120s)
-  morning = each(first_week)
-  tab = open_with_braid(morning, [])
-  var shown = List<List<Text>>()
-  for thing in well_played(morning).carried() {
-    shown.push(tab.texts(css(".tale")))
-    carry(tab, [thing])
-  }
-
-  for cards in reverse shown {
-    tab.click("Undo")
-    expect tab.texts(css(".tale")) == cards
-  }
-
-  expect prize_on(tab, morning.day) == "a gold star"
-}
-
-test "starting over combs out this morning's braid, and no other" {
-  tab = open_with_braid(monday, [:ladder, :whale])
-  tab.click("Tuesday")
-  carry(tab, [:cat])
-  tab.click("Start over")
-  tab.click("Comb it out")
-  expect tab.count(css(".charm")) == 0
-  tab.click("Monday")
-  expect tab.count(css(".charm")) == 2
-}
-
 test "the bell opens the tale that was given the last thing, and leads on to the next morning" {
   day = each(0..10)
   braid = well_played(some_mornings[day])

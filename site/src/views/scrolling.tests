@@ -1,4 +1,4 @@
-// Where the page is scrolled once a strand of the braid has been clicked.
+// Where the page is scrolled once a strand or a charm of the braid has been clicked.
 import test_tabs { BrowserTab, css, open_tab, wait }
 import ../art/weave
 import ../helpers/braids { friday, friends_link, friends_things, monday, neat_monday, replayed }
