@@ -57,7 +57,7 @@ test "whatever is pressed in a sleeping tab, it wakes to the braid that's saved"
   expect_charms(tab, newer)
 }
 
-test "a sleeping tab is refused in a later week too, and erases no other week" {
+test "a sleeping tab's crossing is refused in a later week, and erases no other week" {
   morning = Morning(2, :monday)
   tab = open_with_braid(morning, [:goose])
   elsewhere = week_text(monday, [:whale])
@@ -113,7 +113,7 @@ test "a gold star that's waiting for room outlasts another tab's morning, and is
   expect_charms(first, [:cat])
 }
 
-test "another tab's braid of that same morning stands, and the waiting star is kept" {
+test "another tab's braid of a waiting morning stands, and the waiting star is kept" {
   set_time_limit(120s)
   first = star_waiting_in_chromium()
   carry(open_tab("/"), [:goose])
@@ -128,7 +128,7 @@ test "another tab's braid of that same morning stands, and the waiting star is k
   expect prize_on(first, :monday) == "a gold star"
 }
 
-test "a hidden tab says so once, and still says so when the player comes back to it" {
+test "a hidden tab says once that its braid was changed, and still does when the player is back" {
   first = star_waiting_in_simulated_browser()
   first.hide()
   carry(open_tab("/"), [:kettle])

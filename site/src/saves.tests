@@ -102,7 +102,7 @@ test "the page says that a week couldn't be read, until a new one is saved" {
   expect not tab.is_visible(lost_week)
 }
 
-test "it doesn't say so on a first visit, or of a week that can be read" {
+test "no week is called unreadable on a first visit, or when it can be read" {
   expect not open_tab("/").is_visible(lost_week)
   tab = open_with_week_text(old_week_text("goose"))
   expect not tab.is_visible(lost_week) and tab.attribute("Friday", "aria-pressed") == "true"
@@ -110,7 +110,7 @@ test "it doesn't say so on a first visit, or of a week that can be read" {
   expect prize_on(tab, :friday) == "a gold star"
 }
 
-test "it says so whatever is wrong with the week, until any tab saves one of its braids" {
+test "a week is called unreadable whatever is wrong with it, until any tab saves one of its braids" {
   set_time_limit(120s)
   tab = open_with_week_text(
     each("", "\{", "null", `{"today":"sunday"}`, `{"days":[["monday",{"best":5}]]}`)
@@ -123,7 +123,7 @@ test "it says so whatever is wrong with the week, until any tab saves one of its
   expect not tab.is_visible(lost_week) and not other.is_visible(lost_week)
 }
 
-test "it goes on saying so while the unreadable week is still the one that's saved" {
+test "a week is called unreadable for as long as its old text is the one that's saved" {
   tab = open_with_week_text(old_week_text("dragon"))
 
   // Turning to a morning saves no braid.
@@ -163,7 +163,7 @@ test "an unreadable week costs no other, and only that week says so" {
   expect_charms(tab, [:goose, :kettle])
 }
 
-test "a later week says so too, and its text is kept when it's replaced" {
+test "a later week that can't be read says so, and its text is kept when it's replaced" {
   tab = open_with_braid(Morning(2, :monday), [:goose])
   tab.store(:local, "week-2", "\{")
   tab.reload()

@@ -60,7 +60,7 @@ test "starting over combs out nothing once another tab has left its week" {
 
 const nothing_combed = "That braid is no longer here, so nothing was combed out."
 
-test "a yes over another morning erases nothing, unless the other tab has come back" {
+test "a yes to Start over erases nothing on another morning, unless the other tab has come back" {
   set_time_limit(120s)
   has_come_back = each(false, true)
   first = open_tab("/")
@@ -95,7 +95,7 @@ fn saved_braids(tab: BrowserTab) -> List<List<Thing>> {
   in_play.map(morning => saved_braid(tab, morning).carried())
 }
 
-test "whatever happens while it asks, a yes erases only the braid that's on the screen" {
+test "whatever happens while Start over asks, a yes erases only the braid that's on the screen" {
   set_time_limit(120s)
 
   // The friend's braid is of the same morning as the player's own.

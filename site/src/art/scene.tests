@@ -138,7 +138,7 @@ test "each picture in the reader shows its tale as it was when that trouble bega
   expect_picture_book(played(morning, picks))
 }
 
-test "and so does each picture of a well played Friday, and of a careless one" {
+test "each picture of a well played Friday, or a careless one, shows its tale as it then was" {
   set_time_limit(120s)
   expect_picture_book(each(well_played(friday), played(friday, [0; 15])))
 }

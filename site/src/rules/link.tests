@@ -15,7 +15,7 @@ test "every finished braid's link opens, with the same three tales" (
 // the outside.
 fn goose_link(start: Str) -> Text { start + "-goose".repeat(15) }
 
-test "only 2 to 40, written plainly, can stand in front" {
+test "only 2 to 40, written plainly, can stand as a link's week" {
   for week in 2..=40 {
     day = Weekday.all.first_where(day => Morning(week, day).middle() != :farm) else panic("none")
     expect decode(goose_link("{week}-{day.name}"))?.morning == Morning(week, day)

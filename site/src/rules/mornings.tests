@@ -54,7 +54,7 @@ test "a hasty player wins the gold star on every Monday and Tuesday, and on no o
   }
 }
 
-test "she plays the first week as the owner says that she does" {
+test "a hasty player plays the first week as the owner says that she does" {
   week = Weekday.all.map(day => hastily_played(Morning(1, day)))
   expect week.map(prize_for) == [gold_star, gold_star, 2, 1, 0]
   expect week[0].carried() == [

@@ -79,7 +79,7 @@ test "near the bell, a hint agrees with trying every way to finish" (
   expect_exact_hint(braid, best_by_trying_all)
 }
 
-test "earlier, it promises the best that she would promise after any crossing" (
+test "early in a braid, a hint promises the best that one would after any next crossing" (
   morning: Morning,
   picks: [u8; 3],
   length: u8,

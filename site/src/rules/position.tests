@@ -20,7 +20,9 @@ test "a position keeps in step with its braid" (morning: Morning, picks: [u8; 15
   expect_in_step(played(morning, picks))
 }
 
-test "and with one that wins a gold star" { expect_in_step(well_played(each(all_mornings))) }
+test "a position keeps in step with a braid that wins the gold star" {
+  expect_in_step(well_played(each(all_mornings)))
+}
 
 test "the order in which things arrived makes no difference to a position" {
   one = replayed(monday, [:goose, :goose, :goose, :goose])

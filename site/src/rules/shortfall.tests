@@ -27,4 +27,6 @@ test "a prize that's won was never out of reach" (morning: Morning, picks: [u8; 
   expect_never_written_off(played(morning, picks))
 }
 
-test "nor was a gold star" { expect_never_written_off(well_played(each(all_mornings))) }
+test "a gold star that's won was never out of reach" {
+  expect_never_written_off(well_played(each(all_mornings)))
+}

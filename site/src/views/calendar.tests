@@ -39,7 +39,7 @@ test "a first visit has no prizes, and a gold star is counted for its own week a
   expect tab.is_visible("Week 2") and tab.count(css("dialog, .charm, .won, .prize .star")) == 0
 }
 
-test "it marks the braids that are begun, and closing it leaves the hint" {
+test "the calendar marks the braids that are begun, and closing it leaves the hint" {
   tab = open_tab("/")
   for week in [2, 3] {
     morning = Morning(week, :tuesday)
@@ -67,7 +67,7 @@ test "it marks the braids that are begun, and closing it leaves the hint" {
   expect tab.count(css(".charm")) == 1
 }
 
-test "a save from before there were 40 weeks is week 1" {
+test "the calendar shows a save from before there were 40 weeks as week 1" {
   tab = open_tab("/")
   tab.store(
     :local,
@@ -92,7 +92,7 @@ test "a saved braid that couldn't have been played isn't marked as begun" {
   expect_squares(tab, ":has(.begun)", [])
 }
 
-test "the keyboard opens it at this morning, and reaches any other" {
+test "the keyboard opens the calendar at this morning, and reaches any other" {
   tab = open_tab("/")
   tab.click("Thursday")
   tab.press_in("Week 1", "enter")

@@ -60,7 +60,7 @@ test "a flying visit is one row in the reader, and still two crossings on the ca
     == "3: Then the goose came flapping in from Midnight Hill, and said that she had seen bigger ponds."
 }
 
-test "it reads the same after a reload, and Undo brings the arrival back" {
+test "a flying visit reads the same after a reload, and Undo brings the arrival back" {
   tab = open_tab("/")
   carry(tab, [:goose, :kettle, :goose])
   before = rows_in(tab, :moon)
@@ -92,7 +92,7 @@ test "a goose that goes to and fro makes seven visits to each tale, however the 
   }
 }
 
-test "it isn't a flying visit if other crossings touch the tale meanwhile" {
+test "a stay isn't a flying visit if other crossings touch the tale meanwhile" {
   carried: List<Thing> = [:goose, :owl, :honeypot, :goose]
   rows = rows_in(open_with_braid(monday, carried), :moon)
   expect rows.map(row => copy row.cut(':').0) == ["1", "2", "3", "4"]
@@ -128,7 +128,7 @@ test "either charm brings the visit's row into view, and marks it and both charm
   expect_marked(tab, [14])
 }
 
-test "both charms are marked however the row came to be, and only while it is" {
+test "a flying visit's two charms are marked whenever its row is, and only then" {
   tab = open_with_braid(monday, [:goose, :kettle, :goose, :sheep])
   tab.click(css(charm(1)))
   expect tab.count(css(".reader.tale-moon")) == 1
@@ -162,7 +162,7 @@ test "a visitor that mends a trouble keeps its two rows, its picture and its own
   }
 }
 
-test "the widest numbers fit on one line, in their row and clear of its words" {
+test "a flying visit's widest numbers fit on one line, in their row and clear of its words" {
   set_time_limit(120s)
   tab = open_with_braid(monday, [:goose; 15])
   turn_to_tale(tab, :farm)

@@ -174,7 +174,7 @@ test "asking and undoing don't change the hint that a braid gets" {
   expect ask(tab) == first
 }
 
-test "the hardest hint of the week is right too" {
+test "week 1's hardest hint promises two happy endings" {
   set_time_limit(120s)
   tab = open_with_braid(friday, [:lighthouse, :star])
   expect ask(tab).ends_with("I can see 2 happy endings that way.")

@@ -124,7 +124,7 @@ test "each strand of any braid shows every arrival, departure and rescue" (
   expect_whole_tales(open_with_braid(morning, braid.carried()), braid)
 }
 
-test "so does each strand of a well played morning, halfway and at the bell" {
+test "each strand of a well played morning shows all that happened, halfway and at the bell" {
   set_time_limit(120s)
   morning = each(some_mornings)
   carried = well_played(morning).carried()[..each(8, 15)]

@@ -59,7 +59,7 @@ test "the next tale opens at its beginning, after one has been read to the end" 
   expect_beginning(tab, :moon, height)
 }
 
-test "so does a tale whose strand is clicked below the cards" {
+test "a tale opens at its beginning when its strand is clicked below the cards" {
   set_time_limit(120s)
   braid = replayed(monday, neat_monday[..14])
   tab = open_with_braid(monday, braid.carried())

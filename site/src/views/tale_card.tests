@@ -68,7 +68,7 @@ test "the cards show and tell all of a well played morning" {
   follow_on_the_cards(well_played(each(some_mornings)))
 }
 
-test "and all of a careless one, whose snags pile up" {
+test "the cards show and tell all of a careless morning, whose snags pile up" {
   set_time_limit(120s)
   follow_on_the_cards(played(friday, [0, 5, 1, 4, 0, 6, 2, 3, 0, 7, 1, 5, 0, 4, 2]))
 }

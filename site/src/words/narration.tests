@@ -57,7 +57,7 @@ test "a reader of one strand can tell who came, went and helped" (
 }
 
 // Random games seldom get as far as a tale's last troubles.
-test "so can a reader of a tale that ends happily" {
+test "a reader of a tale that ends happily can tell who came, went and helped" {
   braid = well_played(each(all_mornings))
   expect braid.happy_endings() == 3
   expect_all_told_truly(braid)

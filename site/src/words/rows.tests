@@ -30,7 +30,7 @@ test "a visitor that mends a trouble arrives, helps and leaves, in that order" {
   ]
 }
 
-test "so does one that comes home to mend its own snag, until there's nothing left for it to do" {
+test "a thing that comes home to mend its own snag keeps two rows, until it has nothing to mend" {
   expect on_monday([:ladder; 5], :farm).map(row => row.crossings()) == [[0], [1], [2], [3], [4, 5]]
   expect on_monday([:ladder; 5], :moon).map(row => row.crossings()) == [[0], [1], [2], [3, 4], [5]]
 }
@@ -60,11 +60,11 @@ test "a reader of one strand's rows can tell who came, went and helped" (
 }
 
 // A good player often borrows a thing for one rescue, and sends it straight on.
-test "so can a reader of a tale that ends happily" {
+test "a reader of a happy tale's rows can tell who came, went and helped" {
   expect_rows_told_truly(well_played(each(all_mornings)))
 }
 
-test "and of one in which any thing goes to and fro all morning" {
+test "a reader of the rows can follow any thing that goes to and fro all morning" {
   morning = each(all_mornings)
   for thing in Thing.all.filter(thing => thing.home != morning.middle()) {
     expect_rows_told_truly(replayed(morning, [thing; 15]))
