@@ -32,14 +32,6 @@ test "all tabs show the same morning, and a hint doesn't follow them there" {
   expect first.attribute("Tuesday", "aria-pressed") == "true" and first.count(css(".hinted")) == 0
 }
 
-test "a tab that slept through another's crossings doesn't erase them" {
-  tab = open_with_braid(monday, [:ladder])
-  tab.store(:local, "week", week_text(monday, neat_monday[..13]), is_heard: false)
-  carry(tab, [:whale])
-  tab.reload()
-  expect tab.texts(css(".count")) == ["13 of 15 crossings · 0 twists"]
-}
-
 test "whatever is pressed in a sleeping tab, it wakes to the braid that's saved" {
   set_time_limit(120s)
 
@@ -53,8 +45,10 @@ test "whatever is pressed in a sleeping tab, it wakes to the braid that's saved"
   for label in presses { tab.click(label) }
   expect_charms(tab, newer)
   expect tab.has_text(css("body"), "changed in another tab") == (presses[0] != "Monday")
+  wait(1s)
   tab.reload()
   expect_charms(tab, newer)
+  expect tab.texts(css(".count")) == ["{newer.size} of 15 crossings · 0 twists"]
 }
 
 test "a sleeping tab's crossing is refused in a later week, and erases no other week" {
