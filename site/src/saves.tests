@@ -5,6 +5,7 @@ import test_tabs { BrowserTab, css, open_tab }
 import ./helpers/braids { monday, neat_monday }
 import ./helpers/playing {
   carry, expect_charms, go_by_bar_or_calendar, go_by_calendar, lost_week, not_saved, prize_on,
+  toasts_in,
 }
 import ./helpers/stored {
   fill_storage, make_room, old_week_text, open_with_braid, open_with_week_text, week_key, week_text,
@@ -14,6 +15,23 @@ import ./rules/mornings { Morning }
 import ./rules/year { Save }
 
 with test_tabs
+
+test "a save from before there were 40 weeks opens on its own day, until a morning is picked" {
+  tab = open_with_week_text(`{"today":"friday","days":[["friday",{"carried":["whale"],"best":4}]]}`)
+  carry(tab, [:ladder])
+  saved = `{"today":"friday","days":[["friday",{"carried":["whale","ladder"],"best":4}]]}`
+  expect tab.stored(:local, "week") == saved and tab.stored(:local, "morning") is none
+  tab.reload()
+  expect tab.attribute("Friday", "aria-pressed") == "true"
+  expect prize_on(tab, :friday) == "a gold star"
+  expect_charms(tab, [:whale, :ladder])
+
+  tab.click("Tuesday")
+  expect tab.stored(:local, "morning") == `{"week":1,"day":"tuesday"}`
+  expect tab.stored(:local, "week") == saved
+  tab.reload()
+  expect tab.attribute("Tuesday", "aria-pressed") == "true"
+}
 
 test "a saved braid that couldn't have been played starts afresh, and keeps its prize" {
   tab = open_tab("/")
@@ -77,6 +95,24 @@ test "the page says when there's no room, and saves everything once there is" {
   tab.reload()
   expect tab.attribute("Monday", "aria-pressed") == "true"
   expect_charms(tab, if press == "Monday" { [:ladder] } else { [:ladder, :whale] })
+}
+
+test "two waiting weeks and the morning are all saved at the next change of morning" {
+  set_time_limit(120s)
+  tab = open_tab("/")
+  fill_storage(tab)
+  carry(tab, [:ladder])
+  go_by_calendar(tab, Morning(2, :monday))
+  carry(tab, [:goose])
+  make_room(tab)
+  expect tab.texts(css(".alert")) == [not_saved]
+
+  tab.click("Tuesday")
+  expect tab.count(css(".alert")) == 0
+  saved = `{"today":"monday","days":[["monday",{"carried":["ladder"],"best":0}]]}`
+  expect tab.stored(:local, "week") == saved
+  expect tab.stored(:local, "week-2") == saved.replace("ladder", "goose")
+  expect tab.stored(:local, "morning") == `{"week":2,"day":"tuesday"}`
 }
 
 test "a saved week that can't be read starts afresh" {
@@ -170,6 +206,21 @@ test "a later week that can't be read says so, and its text is kept when it's re
   expect tab.is_visible("Week 2") and tab.texts(css(".alert")) == [lost_week]
   carry(tab, [:goose])
   expect tab.count(css(".alert")) == 0 and tab.stored(:local, "week-2.unread") == "\{"
+}
+
+test "a week that's unreadable three times keeps all three texts, with the older ones numbered" {
+  tab = open_tab("/")
+  for text in ["one", "two", "three"] {
+    tab.store(:local, "week", text)
+    tab.reload()
+    carry(tab, [:ladder])
+    expect_charms(tab, [:ladder])
+    expect tab.count(css(".alert")) == 0 and toasts_in(tab).is_empty()
+  }
+
+  expect tab.stored(:local, "week.unread") == "three"
+  expect tab.stored(:local, "week.unread-1") == "one"
+  expect tab.stored(:local, "week.unread-2") == "two"
 }
 
 test "an unreadable week plays on unsaved until there's room for its copy" {

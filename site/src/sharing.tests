@@ -1,9 +1,12 @@
 import test_tabs { BrowserTab, css, open_tab, wait }
 import ./helpers/braids {
-  friends_friday, friends_link, monday, neat_monday, played, some_mornings, tuesday, well_played,
+  friends_friday, friends_link, friends_things, monday, neat_monday, played, some_mornings, tuesday,
+  well_played,
 }
-import ./helpers/playing { carry, charm, lost_week, not_saved, prize_on, scrolled_by }
-import ./helpers/stored { open_with_braid, week_text }
+import ./helpers/playing {
+  carry, charm, expect_charms, lost_week, not_saved, prize_on, scrolled_by,
+}
+import ./helpers/stored { open_with_braid, open_with_week_text, week_text }
 import ./rules/mornings { Morning }
 
 with test_tabs
@@ -61,6 +64,31 @@ test "a link that was cut short says so" {
 }
 
 const broken_link = "That link’s braid has come undone, so here is your own."
+
+test "a broken link's message outlasts a hint, goes with the morning, and comes back with Back" {
+  tab = open_tab("/?braid=monday-ladder-wha")
+  tab.click("Hint")
+  expect tab.texts(css(".alert")) == [broken_link]
+  tab.click("Tuesday")
+  expect tab.count(css(".alert")) == 0 and not tab.address().contains("braid=")
+  tab.back()
+  expect tab.texts(css(".alert")) == [broken_link] and tab.address().contains("braid=")
+  expect tab.attribute("Tuesday", "aria-pressed") == "true"
+  expect_charms(tab, [])
+}
+
+test "a friend's braid shows below an unreadable week's message, and leaves its text alone" {
+  tab = open_with_week_text("\{")
+  tab.visit(friends_link)
+  expect_charms(tab, friends_things)
+  expect tab.texts(css(".alert")) == [lost_week] and tab.count(css(".alert ~ .reader")) == 1
+
+  tab.click("Braid your own")
+  expect tab.attribute("Friday", "aria-pressed") == "true"
+  expect_charms(tab, [])
+  expect tab.texts(css(".alert")) == [lost_week]
+  expect tab.stored(:local, "week") == "\{" and tab.stored(:local, "week.unread") is none
+}
 
 fn all_three_tales(tab: BrowserTab) -> List<Text> {
   ["farm", "moon", "sea"].flat_map(tale => {

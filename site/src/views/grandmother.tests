@@ -124,14 +124,25 @@ fn follow_hints_to_the_bell(tab: BrowserTab) {
 test "after Friday's octopus she sees all three happy endings, but no gold star" {
   set_time_limit(120s)
   tab = open_with_braid(friday, [:octopus])
-  expect ["ladder", "goose", "honeypot"]
-    .map(noun => "If it were me, I’d carry the {noun}. I can see 3 happy endings that way.")
-    .has(ask(tab))
+  expect ask(tab) == "If it were me, I’d carry the ladder. I can see 3 happy endings that way."
   follow_hints_to_the_bell(tab)
   expect prize_on(tab, :friday) == "3 happy endings"
 }
 
 const gold_promise = "I can see 3 happy endings that way. The gold star can be won, too!"
+
+test "of things that tie, a hint names the first on the cards" {
+  set_time_limit(120s)
+  tab = open_tab("/")
+
+  // The ladder ties with the lighthouse.
+  expect ask(tab) == "If it were me, I’d carry the ladder. {gold_promise}"
+
+  // And here with the goose and the honeypot.
+  tab.click("Friday")
+  carry(tab, [:octopus])
+  expect ask(tab) == "If it were me, I’d carry the ladder. I can see 3 happy endings that way."
+}
 
 test "of the things that keep Thursday's gold star, she names the one that mends something" {
   set_time_limit(120s)
@@ -154,9 +165,7 @@ test "a hopeless Monday has a gold star in it again once it's combed out" {
     == "If it were me, I’d carry the lighthouse. But I can’t see a happy ending from here, unless we undo a little."
   tab.click("Start over")
   tab.click("Comb it out")
-  expect ["ladder", "lighthouse"]
-    .map(noun => "If it were me, I’d carry the {noun}. {gold_promise}")
-    .has(ask(tab))
+  expect ask(tab) == "If it were me, I’d carry the ladder. {gold_promise}"
 }
 
 test "asking and undoing don't change the hint that a braid gets" {

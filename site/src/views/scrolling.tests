@@ -2,7 +2,7 @@
 import test_tabs { BrowserTab, css, open_tab, wait }
 import ../art/weave
 import ../helpers/braids { friday, friends_link, friends_things, monday, neat_monday, replayed }
-import ../helpers/playing { charm, scrolled_by }
+import ../helpers/playing { carry, charm, scrolled_by }
 import ../helpers/stored { open_with_braid }
 import ../rules/braid { Braid }
 import ../rules/cast { Tale }
@@ -84,6 +84,19 @@ test "the page holds still if the beginning shows or the strand is being read, b
   tab.click(css("{charm(14)} [data-thing]"))
   row = tab.bounding_box(css(".reader.tale-farm #passage-14.marked"))
   expect row.y >= 0.0 and (row.y + row.height).round() <= 720.0
+}
+
+test "Read doesn't scroll the page, even if the tale's first line is below the window" {
+  set_time_limit(120s)
+  tab = open_tab("/")
+  carry(tab, neat_monday[..14])
+  tab.resize(320, 320)
+  scroll(tab, 100.0 - scrolled_by(tab))
+  expect scrolled_by(tab) == 100.0
+  tab.click("Read")
+  wait(1s)
+  expect tab.count(css(".reader.tale-sea")) == 1
+  expect beginning(tab, :sea).1 > 320.0 and scrolled_by(tab) == 100.0
 }
 
 test "from anywhere in any window, a strand opens at its beginning, and scrolls only if it has to" {
