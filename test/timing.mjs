@@ -1,12 +1,8 @@
 #!/usr/bin/env node
 // Times a full year's page and the hardest hints on the built site, in Chromium. A page test can't,
 // as its clock is simulated.
-import { spawn } from "node:child_process";
-import { once } from "node:events";
-import { mkdtempSync, readFileSync, rmSync } from "node:fs";
-import { createServer } from "node:http";
-import { tmpdir } from "node:os";
-import { extname, join } from "node:path";
+import { readFileSync } from "node:fs";
+import { inChromium } from "./chromium.mjs";
 
 // These take the longest searches of all the braids that were tried. README.md says which those were.
 const hardest = [
@@ -67,46 +63,9 @@ async function timeAll(hardest, wholeYear) {
     while (!all(".charm")[0]) await new Promise((resume) => setTimeout(resume, 5));
     await time(`a hint after ${link}`, 2000, () => press("Hint"), () => all(".hinted")[0]);
   }
-  await fetch(`/report?${encodeURIComponent(JSON.stringify(results))}`);
+  return results;
 }
 
-const types = { ".html": "text/html", ".js": "text/javascript", ".css": "text/css" };
-const server = createServer((request, response) => {
-  const [path, query] = request.url.split("?");
-  if (path === "/report") return finish(JSON.parse(decodeURIComponent(query)));
-  const name = path === "/" ? "/index.html" : path;
-  try {
-    const body = name === "/timer.html"
-      ? `<body><script>(${timeAll})(...${JSON.stringify([hardest, wholeYear])})</script>`
-      : readFileSync(join(process.env.SITE, name));
-    response.writeHead(200, { "content-type": types[extname(name)] ?? "text/plain" }).end(body);
-  } catch {
-    response.writeHead(404).end();
-  }
-}).listen(0, "127.0.0.1");
-await once(server, "listening");
-
-const profile = mkdtempSync(join(tmpdir(), "timing-"));
-const browser = spawn(process.env.CHROME_PATH || "chromium", [
-  "--headless",
-  "--disable-background-networking",
-  `--user-data-dir=${profile}`,
-  // Chromium's sandbox doesn't start for root.
-  ...(process.getuid() === 0 ? ["--no-sandbox"] : []),
-  `http://127.0.0.1:${server.address().port}/timer.html`,
-], { stdio: ["ignore", "ignore", "pipe"] });
-browser.stderr.resume();
-setTimeout(() => finish([]), 50_000);
-
-function finish(results) {
-  for (const { what, ms } of results) console.log(`${what}: ${ms} ms`);
-  if (results.length === 0) console.log("The page never got to the end.");
-  const passed = results.length > 0 && results.every(({ ms, limitMs }) => ms < limitMs);
-  server.close();
-
-  // Chromium's helpers write to the profile after it has exited. The pipe closes once they've gone.
-  browser.on("close", () => {
-    rmSync(profile, { recursive: true, force: true, maxRetries: 5 });
-    process.exit(passed ? 0 : 1);
-  }).kill();
-}
+const results = await inChromium(timeAll, hardest, wholeYear);
+for (const { what, ms } of results) console.log(`${what}: ${ms} ms`);
+process.exit(results.every(({ ms, limitMs }) => ms < limitMs) ? 0 : 1);
