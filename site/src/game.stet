@@ -25,8 +25,8 @@ live place = storage.slot<Morning?>(
 
 live other_tabs = storage.watch("week", on.outside_change: hear_other_tabs())
 
-live today = @place.value else Morning(1, saves.year.save(1).week.today)
-pub live braid = sharing.visitor else saves.year.braid(@today)
+live present_morning = @place.value else Morning(1, saves.year.save(1).in_tab.legacy_day)
+pub live braid = sharing.friends_braid else saves.year.braid(@present_morning)
 pub live is_save_unreadable = saves.year.save(@braid.morning.week).is_unreadable
 pub live has_save_failed = @place.has_failed or saves.has_failed
 
@@ -119,7 +119,7 @@ pub fn go_to(morning: Morning) {
 fn keep(next: Braid, seen: Braid) {
   sharing.leave_link()
   @place.read_again()
-  if @place.has_failed { @place.set(@today) }
+  if @place.has_failed { @place.set(@present_morning) }
   news = saves.keep(next, seen)
   if news.overtaken.has(seen.morning) { look_afresh() }
   for changed in news.overtaken { say_changed(changed) }
@@ -145,7 +145,9 @@ action say_changed(morning: Morning) {
   while not Window.is_visible() { await Window.wait_for(["visibilitychange"]) }
 }
 
-fn is_on_screen(morning: Morning) -> Bool { sharing.visitor is none and @today == morning }
+fn is_on_screen(morning: Morning) -> Bool {
+  sharing.friends_braid is none and @present_morning == morning
+}
 
 // Forgets whatever was being looked at, since it may not be in the braid that comes next.
 fn look_afresh() {
@@ -162,7 +164,7 @@ fn forget_next_crossing() {
 
 // Another tab can change only the player's own braid, so a friend's stays open where it is.
 fn follow_other_tab() {
-  if sharing.visitor is none { look_afresh() } else { forget_next_crossing() }
+  if sharing.friends_braid is none { look_afresh() } else { forget_next_crossing() }
 }
 
 pub fn toggle_reading() {

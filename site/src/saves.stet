@@ -41,23 +41,26 @@ pub fn read_again() -> News {
 // The braid is overtaken, and isn't kept, if another tab has changed it since it was `seen`.
 pub fn keep(braid: Braid, seen: Braid) -> News {
   var news = read_again()
-  if @year.keep(braid, seen) { write_changes() } else { news.overtaken.add(seen.morning) }
+  if @year.keep(braid, seen) { write_waiting_weeks() } else { news.overtaken.add(seen.morning) }
   news
 }
 
 // Brings this tab up to date, and tries again to save whatever there was no room for.
 pub fn catch_up() -> News {
   news = read_again()
-  write_changes()
+  write_waiting_weeks()
   news
 }
 
-fn write_changes() {
+fn write_waiting_weeks() {
   for week in all_weeks {
     save = @year.save(week)
     if not save.is_waiting() { continue }
     if save.is_unreadable and not keep_copy("{key_for(week)}.unread", save.text) { continue }
-    text = json.encode(save.week)
+    text = json.encode(save.in_tab)
+
+    // A tab doesn't hear its own write. Taking it in makes it the stored copy, so that the week
+    // stops waiting, is no longer unreadable, and isn't later taken for another tab's.
     if Storage.set(:local, key_for(week), text) { @year.take_in(week, text) }
   }
 }

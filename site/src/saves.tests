@@ -278,7 +278,8 @@ test "however much room there is, no unreadable text is lost, and no other week 
   // An undo needs no room.
   go_by_bar_or_calendar(tab, sound)
   tab.click("Undo")
-  expect Save(tab.stored(:local, week_key(sound.week))).week.braid(sound).carried() == [Thing.goose]
+  expect Save(tab.stored(:local, week_key(sound.week))).stored.braid(sound).carried()
+    == [Thing.goose]
 
   make_room(tab)
   go_by_bar_or_calendar(tab, spoiled)

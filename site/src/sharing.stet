@@ -7,8 +7,8 @@ import ./rules/link
 
 live link_text = router.query("braid")
 
-pub live visitor = if @link_text is some(text) { link.decode(text) } else { none }
-pub live is_link_broken = @link_text is not none and @visitor is none
+pub live friends_braid = if @link_text is some(text) { link.decode(text) } else { none }
+pub live is_link_broken = @link_text is not none and @friends_braid is none
 
 pub action copy_link(braid: Braid) {
   skip if running

@@ -88,7 +88,7 @@ const meanwhiles: List<Meanwhile> = in_play.map(morning => Meanwhile.other_turns
   + [:nothing, :other_crosses, :back_or_forward]
 
 fn saved_braid(tab: BrowserTab, morning: Morning) -> Braid {
-  Save(tab.stored(:local, week_key(morning.week))).week.braid(morning)
+  Save(tab.stored(:local, week_key(morning.week))).stored.braid(morning)
 }
 
 fn saved_braids(tab: BrowserTab) -> List<List<Thing>> {

@@ -126,11 +126,11 @@ fn begin(tab: BrowserTab) -> Model {
     (morning, Played { carried: well_played(morning).carried()[..14], best: 0 })
   })
 
-  var weeks = [Week(), Week()]
+  var stored = [Week(), Week()]
   for morning, played in saved {
     braid = replayed(morning, played.carried)
-    expect weeks[morning.week - 1].keep(braid, Braid(morning))
-    tab.store(:local, week_key(morning.week), json.encode(weeks[morning.week - 1]))
+    expect stored[morning.week - 1].keep(braid, Braid(morning))
+    tab.store(:local, week_key(morning.week), json.encode(stored[morning.week - 1]))
   }
 
   tab.store(:local, "morning", json.encode(monday))

@@ -26,17 +26,22 @@ pub fn prize_for(braid: Braid) -> Prize {
 data Day { carried: List<Thing> = [], best: Prize = 0 }
 Day is Json
 
-// `today` is the morning that the page was on when there was just one week. It's only read now.
-pub type Week { pub readonly today: Weekday = :monday, days: Map<Weekday, Day> = Map() }
-pub Week is Json { is_saved = true }
+// One copy of a week's braids and prizes. `legacy_day` is the morning that the page was on when
+// there was just one week. Nothing sets it now, but such a save still opens there.
+pub type Week { pub readonly legacy_day: Weekday = :monday, days: Map<Weekday, Day> = Map() }
+
+pub Week is Json {
+  is_saved = true
+  legacy_day as "today"
+}
 
 pub fn Week.new() -> Week { Week {} }
 
 pub fn Week.best(self, day: Weekday) -> Prize { @days.get(day)?.best else 0 }
 
-// Whether the morning has been played since the week was as it is in `earlier`.
-pub fn Week.has_played(self, day: Weekday, earlier: Week) -> Bool {
-  @days.has(day) and @days.get(day) != earlier.days.get(day)
+// Whether this copy has the morning, and with another braid or prize than the other copy has.
+pub fn Week.differs_from(self, other: Week, day: Weekday) -> Bool {
+  @days.has(day) and @days.get(day) != other.days.get(day)
 }
 
 // The morning's braid, which starts afresh if what was saved couldn't have been played.
@@ -77,7 +82,7 @@ pub fn Week.keep(edit self, braid: Braid, seen: Braid) -> Bool {
     day == braid.morning.day or @days.get(day) == (old @days).get(day)
   }
 
-  claim @today == old @today
+  claim @legacy_day == old @legacy_day
 
   if @braid(braid.morning).carried() != seen.carried() { return false }
   best = max(@best(braid.morning.day), prize_for(braid))
@@ -85,43 +90,58 @@ pub fn Week.keep(edit self, braid: Braid, seen: Braid) -> Bool {
   true
 }
 
-// This week was played on from `earlier`, and the browser now has `stored`. Takes that in, without
-// losing what's still waiting to be saved. Returns the waiting days that were saved meanwhile.
-pub fn Week.take_in(edit self, earlier: Week, stored: Week) -> List<Weekday> {
-  claim @today == stored.today
-  claim every day: Weekday { @joins(old self, earlier, stored, day) }
+// This tab's copy was played on from `was_stored`, and the browser has `now_stored` in its place.
+// Takes that in, without losing what's still waiting to be saved. Returns the waiting days that
+// were saved meanwhile.
+pub fn Week.take_in(edit self, was_stored: Week, now_stored: Week) -> List<Weekday> {
+  claim @legacy_day == now_stored.legacy_day
+  claim every day: Weekday { @joins(old self, was_stored, now_stored, day) }
   claim every day: Weekday {
-    result.has(day) == ((old self).has_played(day, earlier) and stored.has_played(day, earlier))
+    result.has(day)
+      == ((old self).differs_from(was_stored, day) and now_stored.differs_from(was_stored, day))
   }
 
-  here = replace(edit self, copy stored)
+  in_tab = replace(edit self, copy now_stored)
   for at, day in Weekday.all {
-    invariant @today == stored.today
+    invariant @legacy_day == now_stored.legacy_day
     invariant every other: Weekday {
       if Int(other) < at {
-        @joins(here, earlier, stored, other)
+        @joins(in_tab, was_stored, now_stored, other)
       } else {
-        @days.get(other) == stored.days.get(other)
+        @days.get(other) == now_stored.days.get(other)
       }
     }
 
-    if not here.has_played(day, earlier) { continue }
-    latest = if stored.has_played(day, earlier) { stored.days[day] } else { here.days[day] }
-    @days[day] = Day { ..latest, best: max(latest.best, here.best(day)) }
+    if not in_tab.differs_from(was_stored, day) { continue }
+    latest = if now_stored.differs_from(was_stored, day) {
+      now_stored.days[day]
+    } else {
+      in_tab.days[day]
+    }
+
+    @days[day] = Day { ..latest, best: max(latest.best, in_tab.best(day)) }
   }
 
-  Weekday.all.filter(day => here.has_played(day, earlier) and stored.has_played(day, earlier))
+  Weekday.all.filter(
+    day => in_tab.differs_from(was_stored, day) and now_stored.differs_from(was_stored, day)
+  )
 }
 
 // A morning that wasn't waiting is as it's stored, and one that only this tab has played is as it
 // was here. If another tab has saved it too, that braid stands, with the better of the two prizes.
-pub spec fn Week.joins(self, here: Week, earlier: Week, stored: Week, day: Weekday) -> Bool {
-  (mine, theirs, now) = (here.days.get(day), stored.days.get(day), @days.get(day))
-  if mine is none or mine == earlier.days.get(day) {
-    now == theirs
-  } else if theirs is none or theirs == earlier.days.get(day) {
-    now == mine
+pub spec fn Week.joins(
+  self,
+  in_tab: Week,
+  was_stored: Week,
+  now_stored: Week,
+  day: Weekday,
+) -> Bool {
+  (mine, theirs, joined) = (in_tab.days.get(day), now_stored.days.get(day), @days.get(day))
+  if mine is none or mine == was_stored.days.get(day) {
+    joined == theirs
+  } else if theirs is none or theirs == was_stored.days.get(day) {
+    joined == mine
   } else {
-    now?.carried == theirs?.carried and @best(day) == max(here.best(day), stored.best(day))
+    joined?.carried == theirs?.carried and @best(day) == max(in_tab.best(day), now_stored.best(day))
   }
 }

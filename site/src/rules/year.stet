@@ -5,22 +5,23 @@ import ./braid { Braid }
 import ./mornings { Morning, WeekNumber, Weekday, all_mornings, week_count }
 import ./week { Prize, Week, gold_star, prize_for }
 
+// One week's two copies, the browser's and this tab's.
 pub data Save {
   // What was last found in the browser's storage, and the week that was read from it.
   text: Text? = none,
   is_unreadable: Bool = false,
   stored: Week = Week(),
   // The week as this tab has it, with whatever hasn't been saved yet.
-  week: Week = Week(),
+  in_tab: Week = Week(),
 }
 
 pub fn Save.new(text: Text?) -> Save {
   written = text else return Save {}
-  week = json.try_decode<Week>(written) else return Save { text, is_unreadable: true }
-  Save { text, stored: week, week }
+  stored = json.try_decode<Week>(written) else return Save { text, is_unreadable: true }
+  Save { text, stored, in_tab: stored }
 }
 
-pub fn Save.is_waiting(self) -> Bool { Weekday.all.any(day => @week.has_played(day, @stored)) }
+pub fn Save.is_waiting(self) -> Bool { Weekday.all.any(day => @in_tab.differs_from(@stored, day)) }
 
 pub type Year { saves: [Save; week_count] }
 
@@ -28,20 +29,20 @@ pub fn Year.new() -> Year { Year { saves: [Save {}; week_count] } }
 
 pub fn Year.save(self, week: WeekNumber) -> read Save { @saves[week - 1] }
 
-// Takes in what the browser has stored for a week, as Week.take_in does.
+// Takes in the text that the browser now has for a week, as Week.take_in does.
 pub fn Year.take_in(edit self, week: WeekNumber, text: Text?) -> ignorable List<Weekday> {
   spec was = (old self).save(week)
   claim @save(week).text == text
   claim every day: Weekday {
-    @save(week).week.joins(was.week, was.stored, @save(week).stored, day)
+    @save(week).in_tab.joins(was.in_tab, was.stored, @save(week).stored, day)
   }
 
   // A prize that's waiting for room is never lost, and goes on waiting until the browser has it.
   claim every day: Weekday {
     now = @save(week)
-    prize = was.week.best(day)
+    prize = was.in_tab.best(day)
     if prize > was.stored.best(day) {
-      now.week.best(day) >= prize and (now.is_waiting() or now.stored.best(day) >= prize)
+      now.in_tab.best(day) >= prize and (now.is_waiting() or now.stored.best(day) >= prize)
     }
   }
 
@@ -50,16 +51,16 @@ pub fn Year.take_in(edit self, week: WeekNumber, text: Text?) -> ignorable List<
     other == week or identical(@save(other), (old self).save(other))
   }
 
-  found = Save(text)
+  now = Save(text)
   edit save = @saves[week - 1]
-  overtaken = save.week.take_in(save.stored, found.stored)
-  save = Save { ..found, week: save.week }
+  overtaken = save.in_tab.take_in(save.stored, now.stored)
+  save = Save { ..now, in_tab: save.in_tab }
   overtaken
 }
 
-pub fn Year.best(self, morning: Morning) -> Prize { @save(morning.week).week.best(morning.day) }
+pub fn Year.best(self, morning: Morning) -> Prize { @save(morning.week).in_tab.best(morning.day) }
 
-pub fn Year.braid(self, morning: Morning) -> Braid { @save(morning.week).week.braid(morning) }
+pub fn Year.braid(self, morning: Morning) -> Braid { @save(morning.week).in_tab.braid(morning) }
 
 pub fn Year.is_begun(self, morning: Morning) -> Bool {
   claim result == (0 < @braid(morning).crossings.size < 15)
@@ -107,5 +108,5 @@ pub fn Year.keep(edit self, braid: Braid, seen: Braid) -> Bool {
     other == braid.morning.week or identical(@save(other), (old self).save(other))
   }
 
-  @saves[braid.morning.week - 1].week.keep(braid, seen)
+  @saves[braid.morning.week - 1].in_tab.keep(braid, seen)
 }

@@ -8,7 +8,7 @@ test "a morning's braid and prize are kept in its own week, and come back from t
   braid = played(morning, picks)
   var year = Year()
   expect year.keep(braid, Braid(morning))
-  year.take_in(morning.week, json.encode(year.save(morning.week).week))
+  year.take_in(morning.week, json.encode(year.save(morning.week).in_tab))
   expect year.braid(morning).crossings == braid.crossings
   expect year.best(morning) == prize_for(braid)
   expect all_mornings.filter(other => not year.braid(other).crossings.is_empty()) == [morning]

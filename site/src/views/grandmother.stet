@@ -6,7 +6,7 @@ import ../rules/braid { braid_length }
 import ../sharing
 import ../words/asides { advice, aside, longest_aside, musing, welcome }
 
-live speech: Text = if sharing.visitor is not none {
+live speech: Text = if sharing.friends_braid is not none {
   welcome
 } else {
   game.prospect.map(musing) else game.hint.map(advice) else aside(game.braid)
@@ -21,7 +21,7 @@ pub view Grandmother() {
     <div class="requests" tabindex="-1">
       <p class="count">"{game.braid.crossings.size} of {braid_length} crossings · {twists}"</p>
       <div class="buttons">
-        if sharing.visitor is not none {
+        if sharing.friends_braid is not none {
           <button class="primary" on.click={game.go_to(game.braid.morning)}>
             "Braid your own"
           </button>
