@@ -160,6 +160,18 @@ test "a waiting tab that slept through another's braid says so once, and keeps i
   expect prize_on(tab, :monday) == "a gold star"
 }
 
+test "a crossing is kept if another tab has saved the very braid that was waiting, with a message" {
+  tab = open_tab("/")
+  tab.set_storage_full(true)
+  carry(tab, [:ladder])
+  tab.set_storage_full(false)
+  tab.store(:local, "week", week_text(monday, [:ladder]), is_heard: false)
+  tab.click("Carry the whale")
+  expect toasts_in(tab) == [changed_here] and tab.attribute(css("#tales"), "data-crossing") is none
+  tab.reload()
+  expect_charms(tab, [:ladder, :whale])
+}
+
 test "a waiting morning outlasts its week's save being removed or spoiled" {
   tab = star_waiting_in_simulated_browser()
   tab.store(:local, "week", each(none, some("\{")))

@@ -56,6 +56,13 @@ test "reading a friend's braid saves nothing" {
   expect tab.stored(:local, "week") == before and tab.stored(:local, "morning") is none
 }
 
+test "going on from a friend's braid to your own closes the tale that was being read" {
+  tab = open_tab(friends_link)
+  tab.click(css(".label.tale-farm"))
+  tab.click(each("Braid your own", "Monday"))
+  expect tab.count(css(".reader")) == 0 and tab.count(css(".thing")) == 12
+}
+
 test "a link that was cut short says so" {
   tab = open_tab("/?braid=monday-ladder-wha")
   expect tab.has_text(css(".alert"), "That link’s braid has come undone")
