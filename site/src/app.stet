@@ -1,6 +1,7 @@
 import widgets/dialog
 import widgets/toasts
 import ./game
+import ./reading
 import ./sharing
 import ./views/braid_picture { BraidPicture }
 import ./views/grandmother { Grandmother }
@@ -31,7 +32,7 @@ view Page() {
           <p class="alert warning">"That link’s braid has come undone, so here is your own."</p>
         }
         <Grandmother/>
-        if game.reading is some(tale) { <Reader tale={tale}/> } else { <TaleCards/> }
+        if reading.tale is some(tale) { <Reader tale={tale}/> } else { <TaleCards/> }
       </div>
     </main>
     <toasts.ToastList/>

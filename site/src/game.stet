@@ -2,26 +2,21 @@
 import storage
 import widgets/dialog
 import widgets/toasts
-import ./rules/braid { Braid, Crossing }
-import ./rules/cast { Tale, Thing }
+import ./reading
+import ./rules/braid { Braid }
+import ./rules/cast { Thing }
 import ./rules/mornings { Morning }
 import ./rules/outlook { outlook }
 import ./rules/plan { Hint, hint_for }
 import ./saves
 import ./sharing
-import ./words/narration { passages }
-import ./words/rows { Row, rows_of }
 
 // This is as long as the cards take to change places, in tale_card.css.
 const crossing_time = 600ms
 
 // This is saved apart from the weeks, so that turning to an unreadable one doesn't replace it.
-live place = storage.slot<Morning?>(
-  "morning",
-  none,
-  shows_notice: false,
-  on.outside_change: follow_other_tab(),
-)
+live place =
+  storage.slot<Morning?>("morning", none, shows_notice: false, on.outside_change: look_afresh())
 
 live other_tabs = storage.watch("week", on.outside_change: hear_other_tabs())
 
@@ -34,26 +29,6 @@ pub live has_save_failed = @place.has_failed or saves.has_failed
 var considered: Thing? = none
 
 pub var hint: Hint? = none
-
-// The strand that was picked to read, and the first crossing of the row that's pointed out in it.
-var opened: Tale? = none
-pub var bookmark: Int? = none
-
-// A finished braid is always being read, and opens at the tale that was given the last thing.
-pub live reading = if @opened is none and @braid.is_done() {
-  @braid.crossings.last()?.under
-} else {
-  @opened
-}
-
-pub live rows: List<Row> = if @reading is some(tale) {
-  rows_of(passages(@braid.strand(tale)))
-} else {
-  []
-}
-
-pub live marked_crossings =
-  @rows.filter(row => @bookmark == row.passage.crossing).flat_map(row => row.crossings())
 
 pub live prospect = if @considered is some(thing) { outlook(@braid, thing) } else { none }
 
@@ -110,8 +85,9 @@ pub fn ask_for_hint() {
 }
 
 pub fn go_to(morning: Morning) {
-  look_afresh()
+  // The link goes first, or the friend's tale would be left open.
   sharing.leave_link()
+  look_afresh()
   @place.set(morning)
   for changed in saves.catch_up().overtaken { say_changed(changed) }
 }
@@ -127,7 +103,7 @@ fn keep(next: Braid, seen: Braid) {
 
 fn hear_other_tabs() {
   news = saves.read_again()
-  if news.has_any { follow_other_tab() }
+  if news.has_any { look_afresh() }
   for changed in news.overtaken { say_changed(changed) }
 }
 
@@ -149,38 +125,11 @@ fn is_on_screen(morning: Morning) -> Bool {
   sharing.friends_braid is none and @present_morning == morning
 }
 
-// Forgets whatever was being looked at, since it may not be in the braid that comes next.
-fn look_afresh() {
-  forget_next_crossing()
-  @opened = none
-  @bookmark = none
-}
-
-fn forget_next_crossing() {
+// Forgets whatever was being looked at, since it may not be in the braid that comes next. A
+// friend's braid never changes, so that stays open where it is.
+pub fn look_afresh() {
   cross.stop()
   @considered = none
   @hint = none
+  if sharing.friends_braid is none { reading.close() }
 }
-
-// Another tab can change only the player's own braid, so a friend's stays open where it is.
-fn follow_other_tab() {
-  if sharing.friends_braid is none { look_afresh() } else { forget_next_crossing() }
-}
-
-pub fn toggle_reading() {
-  if @opened is none { read_along(@braid.middle.tale) } else { look_afresh() }
-}
-
-pub fn read_along(tale: Tale) {
-  look_afresh()
-  @opened = tale
-}
-
-pub fn read_crossing(number: Int, crossing: Crossing) {
-  read_along(if @reading == crossing.over { crossing.over } else { crossing.under })
-  row = @rows.first_where(row => row.crossings().has(number)) else panic("it touches this tale")
-  mark(row.passage.crossing)
-  Window.scroll_into_view("passage-{row.passage.crossing}")
-}
-
-pub fn mark(crossing: Int) { @bookmark = crossing }

@@ -4,6 +4,7 @@ import ../art/kitchen { ChildHead, ChildOnStool, Hand, Room, WallClock }
 import ../art/things { ThingArt }
 import ../art/weave { Lock, center_x }
 import ../game
+import ../reading
 import ../rules/braid { Braid, Crossing, Side, braid_length }
 import ../rules/cast
 import ./reader
@@ -29,7 +30,7 @@ pub view BraidPicture() {
   </svg>
 }
 
-fn is_dim(tale: cast.Tale) -> Bool { game.reading is some(other) and other != tale }
+fn is_dim(tale: cast.Tale) -> Bool { reading.tale is some(other) and other != tale }
 
 view LockOfHair(lock: Lock) {
   <g
@@ -89,10 +90,10 @@ view Charm(number: Int, crossing: Crossing) {
 
   <g
     class="charm tale-{crossing.over.name}"
-    class.dim={game.reading is some(tale) and not crossing.touches(tale)}
-    class.marked={game.marked_crossings.has(number)}
+    class.dim={reading.tale is some(tale) and not crossing.touches(tale)}
+    class.marked={reading.marked_crossings.has(number)}
     role="presentation"
-    on.click={game.read_crossing(number, crossing)}
+    on.click={reader.open_crossing(number, crossing)}
     transform="translate({center_x + lane * 62} {weave.crossing_y(number)})"
   >
     <path class="ribbon" d="M0 0H{lane * -48}" stroke-width="2"/>

@@ -2,6 +2,7 @@
 import icons { Icon }
 import ../art/portrait { Portrait }
 import ../game
+import ../reading
 import ../rules/braid { braid_length }
 import ../sharing
 import ../words/asides { advice, aside, longest_aside, musing, welcome }
@@ -37,8 +38,8 @@ pub view Grandmother() {
 
 view HelpButtons() {
   <button on.click={game.ask_for_hint()}><Icon name={icons.lightbulb}/>"Hint"</button>
-  <button class.primary={game.reading is not none} on.click={game.toggle_reading()}>
-    if game.reading is none { <Icon name={icons.book_open}/>"Read" } else { "Braid on" }
+  <button class.primary={reading.tale is not none} on.click={reading.toggle()}>
+    if reading.tale is none { <Icon name={icons.book_open}/>"Read" } else { "Braid on" }
   </button>
 }
 

@@ -5,6 +5,8 @@ import widgets/tabs
 import ../art/scene { Scene }
 import ../art/things { ThingIcon }
 import ../game
+import ../reading
+import ../rules/braid { Crossing }
 import ../rules/cast { Tale }
 import ../rules/strand { Strand }
 import ../words/narration { ending }
@@ -15,10 +17,16 @@ import ./prose { Prose }
 pub action open_tale(tale: Tale) {
   restart if running
 
-  is_new = game.reading != tale
-  game.read_along(tale)
+  is_new = reading.tale != tale
+  reading.open(tale)
   await next_draw()
   if is_new and not shows_beginning() { Window.scroll_to("reader") }
+}
+
+// Reads a charm's crossing, and brings its row into the window.
+pub fn open_crossing(number: Int, crossing: Crossing) {
+  first = reading.open_at(number, crossing)
+  Window.scroll_into_view("passage-{first}")
 }
 
 // Whether the tale's title and the first line of its opening are both in the window.
@@ -35,13 +43,13 @@ pub view Reader(tale: Tale) {
       aria-label="Strands"
       items={Tale.all}
       selected={tale}
-      on.select={game.read_along(value)}
+      on.select={reading.open(value)}
     >
       view label(choice) { <StrandLabel strand={game.braid.strand(choice)}/> }
     </tabs.Tabs>
     <tabs.Panel id="strands">
       <ol key={tale} class="passages">
-        for row in game.rows key row.passage.crossing {
+        for row in reading.rows key row.passage.crossing {
           <PassageRow tale={tale} row={row}/>
         }
         if game.braid.is_done() { <EndingRow strand={game.braid.strand(tale)}/> }
@@ -69,8 +77,8 @@ view PassageRow(tale: Tale, row: Row) {
 
   <li
     id="passage-{passage.crossing}"
-    class.marked={game.bookmark == passage.crossing}
-    on.pointermove={game.mark(passage.crossing)}
+    class.marked={reading.bookmark == passage.crossing}
+    on.pointermove={reading.mark(passage.crossing)}
   >
     <span class="bead">
       if passage.thing is some(thing) {
