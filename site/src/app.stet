@@ -2,6 +2,7 @@ import widgets/dialog
 import widgets/toasts
 import ./game
 import ./reading
+import ./saves
 import ./sharing
 import ./views/braid_picture { BraidPicture }
 import ./views/grandmother { Grandmother }
@@ -25,7 +26,7 @@ view Page() {
             "Your saved braids couldn’t be read, so the week starts afresh."
           </p>
         }
-        if game.has_save_failed {
+        if saves.has_failed {
           <p class="alert danger" role="alert">"Your changes couldn’t be saved on this device."</p>
         }
         if sharing.is_link_broken {

@@ -1,7 +1,7 @@
 // The game as it stands, and all that the player can do to it.
-import storage
 import widgets/dialog
 import widgets/toasts
+import ./other_tabs
 import ./reading
 import ./rules/braid { Braid }
 import ./rules/cast { Thing }
@@ -14,16 +14,8 @@ import ./sharing
 // This is as long as the cards take to change places, in tale_card.css.
 const crossing_time = 600ms
 
-// This is saved apart from the weeks, so that turning to an unreadable one doesn't replace it.
-live place =
-  storage.slot<Morning?>("morning", none, shows_notice: false, on.outside_change: look_afresh())
-
-live other_tabs = storage.watch("week", on.outside_change: hear_other_tabs())
-
-live present_morning = @place.value else Morning(1, saves.year.save(1).in_tab.legacy_day)
-pub live braid = sharing.friends_braid else saves.year.braid(@present_morning)
+pub live braid = sharing.friends_braid else saves.year.braid(saves.present_morning)
 pub live is_save_unreadable = saves.year.save(@braid.morning.week).is_unreadable
-pub live has_save_failed = @place.has_failed or saves.has_failed
 
 // The thing that has the pointer or the focus.
 var considered: Thing? = none
@@ -88,41 +80,19 @@ pub fn go_to(morning: Morning) {
   // The link goes first, or the friend's tale would be left open.
   sharing.leave_link()
   look_afresh()
-  @place.set(morning)
-  for changed in saves.catch_up().overtaken { say_changed(changed) }
+  other_tabs.tell(saves.turn_to(morning))
 }
 
 fn keep(next: Braid, seen: Braid) {
   sharing.leave_link()
-  @place.read_again()
-  if @place.has_failed { @place.set(@present_morning) }
   news = saves.keep(next, seen)
-  if news.overtaken.has(seen.morning) { look_afresh() }
-  for changed in news.overtaken { say_changed(changed) }
+  if news.refused is not none or news.overtaken.has(seen.morning) { look_afresh() }
+  other_tabs.tell(news)
 }
 
-fn hear_other_tabs() {
-  news = saves.read_again()
-  if news.has_any { look_afresh() }
-  for changed in news.overtaken { say_changed(changed) }
-}
-
-// The player is often in that other tab, so a hidden one says this once, and leaves it showing.
-action say_changed(morning: Morning) {
-  skip if running for morning
-
-  words: Text = if is_on_screen(morning) {
-    "This braid has been changed in another tab, so here it is as it stands."
-  } else {
-    "Your braid for week {morning.week}’s {morning.day.label} has been changed in another tab."
-  }
-
-  toasts.show(words, duration: if Window.is_visible() { 5s } else { 0s })
-  while not Window.is_visible() { await Window.wait_for(["visibilitychange"]) }
-}
-
-fn is_on_screen(morning: Morning) -> Bool {
-  sharing.friends_braid is none and @present_morning == morning
+// Whether the player's own braid of that morning is the one that's showing.
+pub fn is_on_screen(morning: Morning) -> Bool {
+  sharing.friends_braid is none and saves.present_morning == morning
 }
 
 // Forgets whatever was being looked at, since it may not be in the braid that comes next. A

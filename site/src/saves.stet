@@ -1,6 +1,8 @@
-// Keeps the year's braids in the browser. A storage.slot's key is fixed, so the
-// weeks are read and written by hand, in the way that a slot would do it.
+// Keeps the year's braids and the present morning in the browser. A storage.slot's key is fixed, so
+// the weeks are read and written by hand, in the way that a slot would do it.
 import json
+import storage
+import ./game
 import ./rules/braid { Braid }
 import ./rules/mornings { Morning, WeekNumber, all_weeks }
 import ./rules/year { Year }
@@ -20,34 +22,57 @@ fn key_for(week: WeekNumber) -> Text {
 
 expect Set.of(all_weeks.map(key_for)).size == 40
 
-pub live has_failed = all_weeks.any(week => @year.save(week).is_waiting())
+// This is saved apart from the weeks, so that turning to an unreadable one doesn't replace it. All
+// tabs show the same morning, so another may change it.
+live morning_slot = storage.slot<Morning?>(
+  "morning",
+  none,
+  shows_notice: false,
+  on.outside_change: game.look_afresh(),
+)
 
-// `overtaken` has the mornings where another tab's braid has taken the place of this tab's.
-pub data News { has_any: Bool = false, overtaken: Set<Morning> = Set() }
+pub live present_morning = @morning_slot.value else Morning(1, @year.save(1).in_tab.legacy_day)
+
+pub live has_failed =
+  @morning_slot.has_failed or all_weeks.any(week => @year.save(week).is_waiting())
+
+// What other tabs have saved since this one last read the weeks, and what that has cost it.
+pub data News {
+  has_any: Bool = false,
+  // The waiting mornings where another tab's braid has taken the place of this tab's.
+  overtaken: List<Morning> = [],
+  // The morning whose new braid wasn't kept, as the player hadn't seen the one that it would
+  // replace.
+  refused: Morning? = none,
+}
 
 // Takes in what other tabs have saved, and keeps whatever is still waiting for room.
-pub fn read_again() -> News {
+pub fn read_weeks_again() -> News {
   var news = News {}
   for week in all_weeks {
     text = Storage.get(:local, key_for(week))
     if text == @year.save(week).text { continue }
-    for day in @year.take_in(week, text) { news.overtaken.add(Morning(week, day)) }
+    for day in @year.take_in(week, text) { news.overtaken.push(Morning(week, day)) }
     news.has_any = true
   }
 
   news
 }
 
-// The braid is overtaken, and isn't kept, if another tab has changed it since it was `seen`.
+// Saves the braid in place of `seen`, unless another tab has changed that one, and tries again to
+// save whatever there was no room for.
 pub fn keep(braid: Braid, seen: Braid) -> News {
-  var news = read_again()
-  if @year.keep(braid, seen) { write_waiting_weeks() } else { news.overtaken.add(seen.morning) }
+  @morning_slot.read_again()
+  if @morning_slot.has_failed { @morning_slot.set(@present_morning) }
+  var news = read_weeks_again()
+  if @year.keep(braid, seen) { write_waiting_weeks() } else { news.refused = seen.morning }
   news
 }
 
-// Brings this tab up to date, and tries again to save whatever there was no room for.
-pub fn catch_up() -> News {
-  news = read_again()
+// Saves the morning as the present one, and tries again to save whatever there was no room for.
+pub fn turn_to(morning: Morning) -> News {
+  @morning_slot.set(morning)
+  news = read_weeks_again()
   write_waiting_weeks()
   news
 }
