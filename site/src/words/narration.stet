@@ -51,44 +51,35 @@ spec fn shows(picture: List<Trouble>?, event: Event, earlier: [Line]) -> Bool {
   }
 }
 
+spec fn is_remark_on(said: Remark, tale: Tale, event: Event, earlier: [Line]) -> Bool {
+  said.event == event
+    and tells(said.words, tale, event, earlier)
+    and shows(said.picture, event, earlier)
+}
+
+spec fn is_opening(said: Remark, tale: Tale) -> Bool {
+  said.event is none and said.words == opening(tale) and said.picture is none
+}
+
+// Whether the opening comes first, then each event has one remark, in order, and nothing else is
+// said.
+spec fn narrates(remarks: [Remark], tale: Tale, lines: [Line]) -> Bool {
+  remarks.size == lines.size + 1 and is_opening(remarks[0], tale) and every i in 0..lines.size {
+    is_remark_on(remarks[i + 1], tale, lines[i].event, lines[..i])
+  }
+}
+
 spec fn all_remarks(told: [Passage]) -> [Remark] { told.flat_map(passage => passage.remarks) }
 
 // Gives the tale so far, from its opening. Crossings that passed it by are left out.
 pub fn passages(strand: Strand) -> List<Passage> {
-  // After the opening, each event has one remark, in order, and nothing else is said.
-  claim all_remarks(result).size == strand.lines.size + 1
-  claim all_remarks(result)[0].words == opening(strand.tale)
-  claim every i in 0..strand.lines.size {
-    tells(all_remarks(result)[i + 1].words, strand.tale, strand.lines[i].event, strand.lines[..i])
-  }
-
-  claim all_remarks(result)[0].picture is none
-  claim every i in 0..strand.lines.size {
-    shows(all_remarks(result)[i + 1].picture, strand.lines[i].event, strand.lines[..i])
-  }
-
-  claim all_remarks(result)[0].event is none
-  claim every i in 0..strand.lines.size {
-    all_remarks(result)[i + 1].event == strand.lines[i].event
-  }
+  claim narrates(all_remarks(result), strand.tale, strand.lines)
 
   var told: List<Passage> = [
     Passage { crossing: 0, remarks: [Remark { mood: :plain, words: opening(strand.tale) }] },
   ]
   for i, line in strand.lines {
-    invariant told.size > 0 and all_remarks(told).size == i + 1
-    invariant all_remarks(told)[0].words == opening(strand.tale)
-    invariant every j in 0..i {
-      tells(all_remarks(told)[j + 1].words, strand.tale, strand.lines[j].event, strand.lines[..j])
-    }
-
-    invariant all_remarks(told)[0].picture is none
-    invariant every j in 0..i {
-      shows(all_remarks(told)[j + 1].picture, strand.lines[j].event, strand.lines[..j])
-    }
-
-    invariant all_remarks(told)[0].event is none
-    invariant every j in 0..i { all_remarks(told)[j + 1].event == strand.lines[j].event }
+    invariant told.size > 0 and narrates(all_remarks(told), strand.tale, strand.lines[..i])
 
     if told[told.size - 1].crossing != line.crossing {
       told.push(Passage { crossing: line.crossing, remarks: [] })
@@ -105,9 +96,7 @@ pub fn passages(strand: Strand) -> List<Passage> {
 fn remark(tale: Tale, event: Event, earlier: [Line]) -> Remark {
   proved require if event is :mends(trouble, helper) { helper.has(trouble.need) }
   claim never panics
-  claim tells(result.words, tale, event, earlier)
-  claim shows(result.picture, event, earlier)
-  claim result.event == event
+  claim is_remark_on(result, tale, event, earlier)
 
   match event {
     :arrives(thing, from) => Remark {
