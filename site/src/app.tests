@@ -1,5 +1,5 @@
 import test_tabs { css, open_tab, wait }
-import ./helpers/playing { carry }
+import ./helpers/playing { carry, prize_on }
 import ./rules/cast { Thing }
 
 with test_tabs
@@ -31,6 +31,31 @@ test "a crossing swaps two tales, and moves one thing between them" {
   expect tab.texts(css(".news b")) == ["The Stranded Moon", "The Farmer’s Turnip"]
   expect tab.texts(css(".place small")) == ["would twist", "gets what you carry"]
   expect tab.count(css(".thing .missed")) == 0
+}
+
+test "README.md's example plays as shown" {
+  tab = open_tab("/")
+  expect tab.texts(css("[data-place=middle] :is(.plight, .need)"))
+    == ["The Moon is caught in a pine tree.", "Needs something tall"]
+  carry(tab, [:ladder])
+  expect tab.has_text(
+    css(".tale-moon .latest"),
+    "Down came the Moon, bump, bump, bump, a rung at a time.",
+  )
+  expect tab.texts(css("[data-place=middle] .plight")) == ["The farmer is stuck in the hayloft."]
+  carry(tab, [:lighthouse])
+  expect tab.attribute(css(".tale-farm .scene"), "data-troubles") == "drought"
+
+  carry(tab, [
+    :cloud, :sheep, :cloud, :star, :honeypot, :whale, :honeypot, :goose, :honeypot, :goose, :cloud,
+    :kettle, :owl,
+  ])
+  expect tab.has_text(
+    css(".speech"),
+    "There’s the bell! Three happy endings, and not a hair out of place.",
+  )
+  expect prize_on(tab, :monday) == "a gold star" and tab.is_visible("On to Tuesday")
+  expect tab.texts(css("[aria-selected=true] b")) == ["The Captain’s Parcel"]
 }
 
 test "a click is ignored while the cards are sliding" {
